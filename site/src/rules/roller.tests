@@ -1,0 +1,22 @@
+test "each profile runs from its waist to its tip" (roller: Roller) {
+  expect roller.radius_at(0) == roller.waist * 10_000
+  expect roller.radius_at(roller.width * 10_000) == roller.tip * 10_000
+}
+
+test "halfway out, the cone is straight, the lemon bulges and the top is hollow" {
+  expect Roller.cone.radius_at(1_000_000) == 335_000
+  expect Roller.lemon.radius_at(850_000) == 397_500
+  expect Roller.top.radius_at(750_000) == 289_999
+}
+
+test "a roller spans a gap of exactly its width, and no more" {
+  expect Roller.cone.spans(2_000_000) and not Roller.cone.spans(2_000_001)
+}
+
+test "the radius of gyration agrees with the textbook" {
+  expect Roller.log.gyration().is_near(0.3 / 2.0.sqrt(), 1e-9)
+
+  // For a cone with its point cut off, its square is 3/10 (R⁵ - r⁵) / (R³ - r³).
+  squared = 0.3 * (0.6.powi(5) - 0.07.powi(5)) / (0.6.powi(3) - 0.07.powi(3))
+  expect Roller.cone.gyration().is_near(squared.sqrt(), 1e-4)
+}
