@@ -9,6 +9,11 @@ import ./units { Mark, lane_length, microns_per_cm }
 // `radius` is that of the circles it rolls on. Both are in micrometers.
 pub data Seat { mark: Mark, contact: Mark, height: Int, radius: Int }
 
+// The angle from straight down to the point of contact, in radians. It's positive if that's ahead.
+pub fn Seat.lean(self) -> F64 {
+  (F64((@contact - @mark) * microns_per_cm) / F64(@radius)).asin()
+}
+
 // Returns none where the roller drops through.
 pub fn seat_at(rails: Rails, roller: Roller, mark: Mark) -> Seat? {
   claim (result is none) == (rails.gap_at(mark) > roller.width * microns_per_cm)

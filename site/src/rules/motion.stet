@@ -1,0 +1,135 @@
+// How the roller gets from one instant to the next. It moves a centimeter at a time, however long
+// that takes, so there's no gap or post that it can jump over.
+import ./instant { Instant, Leg, Share }
+import ./rails { Rails }
+import ./roller { Roller }
+import ./seat { Seat, seat_at }
+import ./units { Mark, lane_length, meters, microns_per_cm }
+
+// The brook under the rails is this many centimeters from the foot of the hill, which is low enough
+// to clear the waist of any roller.
+pub const water_level = -105
+
+// Rolling resistance takes this much energy for each radian, so it's hardest on a small radius.
+const resistance = 400.0
+
+// The air takes one part in this many of the motion, in each centimeter.
+const drag = 5000
+
+// With less motion than this, the roller sticks.
+const least_motion = 10
+
+const seconds_to_stop = 0.3
+
+pub data Course { rails: Rails, roller: Roller, gyration: F64 }
+
+pub fn Course.new(rails: Rails, roller: Roller) -> Course {
+  Course { rails, roller, gyration: roller.gyration() }
+}
+
+// The roller is at the height that the rails give it, or else they're too far apart to hold it.
+pub spec fn Course.places(self, now: Instant) -> Bool {
+  now.seat == seat_at(@rails, @roller, now.mark)
+    and now.motion >= 0
+    and (if now.seat is some(seat) { now.height == seat.height } else { true })
+}
+
+// What's true of every step. The energy doesn't rise, no centimeter is skipped, and a roller that
+// has dropped through only goes down.
+pub spec fn follows(before: Instant, after: Instant) -> Bool {
+  after.energy() <= before.energy()
+    and before.mark - 1 <= after.mark <= before.mark + 1
+    and (before.seat is not none or (after.mark == before.mark and after.height < before.height))
+}
+
+// The roller at rest at the foot of the lane.
+pub fn Course.release(self) -> Instant {
+  claim @places(result) and result.mark == 0 and result.motion == 0
+
+  seat = seat_at(@rails, @roller, 0)
+  height = seat?.height else (@rails.height_at(0) + @roller.tip * microns_per_cm)
+  Instant { mark: 0, height, seat }
+}
+
+// Returns none when the run is over.
+pub fn Course.after(self, now: Instant) -> Instant? {
+  proved require @places(now)
+  claim if result is some(next) { @places(next) and follows(now, next) }
+  claim if now.seat is none { (result is none) == @is_afloat(now) }
+
+  seat = now.seat else return if @is_afloat(now) { none } else { @fall(now) }
+  if @move_on(now, seat) is some(next) { return next }
+  if now.motion > 0 { stop(now) } else { none }
+}
+
+pub fn Course.is_afloat(self, now: Instant) -> Bool {
+  now.height <= (water_level + @roller.waist / 2) * microns_per_cm
+}
+
+// Returns none if the roller can't reach the next mark.
+fn Course.move_on(self, now: Instant, seat: Seat) -> Instant? {
+  mark = try Mark.of(now.mark + (try direction(now.leg)))
+  next_seat = seat_at(@rails, @roller, mark) else return @slip_through(now, mark)
+  @roll(now, seat, next_seat)
+}
+
+table direction(leg: Leg) -> Int? {
+  :outward   => 1
+  :returning => -1
+  :over      => none
+}
+
+// The roller gains as motion what it loses in height, less what's rubbed or knocked out of it.
+fn Course.roll(self, now: Instant, from: Seat, to: Seat) -> Instant? {
+  distance = 0.01.hypot(meters(to.height - from.height))
+  turn = distance / meters((from.radius + to.radius) / 2)
+  loss = resistance * turn + F64(now.motion) * (1.0 / F64(drag) + jolt(from, to, @gyration))
+  motion = now.energy() - to.height - loss.ceil().to_int_clamped(low: 0)
+  if motion < least_motion { return none }
+
+  spin_share = rolling_spin_share(to.radius, @gyration)
+  var next = Instant { ..now, mark: to.mark, height: to.height, seat: to, motion, spin_share }
+  next.seconds += 2.0 * distance / (now.speed() + next.speed())
+  next.angle += turn * F64(to.mark - from.mark)
+  next
+}
+
+// Without slipping, the speed is the spin times the radius. So the smaller the radius, the more of
+// the motion is spin.
+fn rolling_spin_share(radius: Int, gyration: F64) -> Share {
+  gyration.powi(2) / (gyration.powi(2) + meters(radius).powi(2))
+}
+
+// The part of the motion that's lost when the contact moves. The roller keeps its angular momentum
+// about the new point, which costs next to nothing on a smooth stretch, and a lot in a sharp dip.
+fn jolt(from: Seat, to: Seat, gyration: F64) -> F64 {
+  (old_radius, new_radius) = (meters(from.radius), meters(to.radius))
+  inertia = gyration.powi(2)
+  carried = max(inertia + old_radius * new_radius * (from.lean() - to.lean()).cos(), 0.0)
+  1.0 - carried.powi(2) / ((inertia + old_radius.powi(2)) * (inertia + new_radius.powi(2)))
+}
+
+// The tips scrape off the rails, which stops the roller's travel and leaves its spin.
+fn Course.slip_through(self, now: Instant, mark: Mark) -> Instant {
+  motion = (F64(now.motion) * now.spin_share).to_int_clamped(0, now.motion)
+  seconds = now.seconds + 0.01 / max(now.speed(), 0.05)
+  angle = now.angle + now.spin(@gyration) * (seconds - now.seconds)
+  Instant { ..now, mark, seat: none, motion, spin_share: 1.0, seconds, angle }
+}
+
+// The roller falls a centimeter, and spins on as it was.
+fn Course.fall(self, now: Instant) -> Instant {
+  motion = now.motion + microns_per_cm
+  spin_share = F64(now.motion) * now.spin_share / F64(motion)
+  var next = Instant { ..now, height: now.height - microns_per_cm, motion, spin_share }
+  seconds = 2.0 * 0.01 / (now.speed() + next.speed())
+  next.seconds += seconds
+  next.angle += now.spin(@gyration) * seconds
+  next
+}
+
+// The roller comes to rest against a rise, or against the bale at the top of the lane.
+fn stop(now: Instant) -> Instant {
+  leg = if now.leg == :outward and now.mark < lane_length { Leg.returning } else { Leg.over }
+  Instant { ..now, motion: 0, leg, seconds: now.seconds + seconds_to_stop }
+}

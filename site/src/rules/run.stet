@@ -1,0 +1,67 @@
+// A whole run, which is worked out at once and then played back.
+import ./instant { Instant }
+import ./motion { Course, follows }
+import ./rails { Rails }
+import ./roller { Roller }
+import ./units { Mark, lane_length, microns_per_cm }
+
+// Other files can't make or change a Run, so every run that's shown keeps these claims.
+pub type Run { pub readonly course: Course, pub readonly instants: List<Instant> }
+  claim @instants.size > 0
+  claim every now in @instants { @course.places(now) }
+  claim every i in 1..@instants.size { follows(@instants[i - 1], @instants[i]) }
+
+pub fn Run.new(rails: Rails, roller: Roller) -> Run {
+  claim result.course.rails == rails and result.course.roller == roller
+  claim result.first().mark == 0 and result.first().motion == 0
+  claim if result.last().seat is none { result.course.is_afloat(result.last()) }
+
+  course = Course(rails, roller)
+  var instants: List<Instant> = [course.release()]
+  while course.after(instants[instants.size - 1]) is some(next) { instants.push(next) }
+  Run { course, instants }
+}
+
+pub fn Run.first(self) -> Instant { @instants[0] }
+pub fn Run.last(self) -> Instant { @instants[@instants.size - 1] }
+pub fn Run.seconds(self) -> F64 { @last().seconds }
+
+// The first instant at which it's furthest up the lane while it's still on the rails.
+pub fn Run.furthest(self) -> Instant {
+  var furthest = @first()
+  for now in @instants {
+    if now.seat is not none and now.mark > furthest.mark { furthest = now }
+  }
+
+  furthest
+}
+
+pub type Ending = arrived | dropped | stuck | fell_short
+
+pub fn Run.ending(self) -> Ending {
+  claim (result == :dropped)
+    == (@course.rails.gap_at(@last().mark) > @course.roller.width * microns_per_cm)
+
+  last = @last()
+  if last.seat is none { return :dropped }
+  if last.mark == lane_length { return :arrived }
+  if @instants.size == 1 { :stuck } else { :fell_short }
+}
+
+// However high the rails go, the center never gets above where it was let go.
+pub proof fn center_never_climbs(run: Run, index: Int) {
+  require 0 <= index < run.instants.size
+  claim run.instants[index].energy() <= run.first().energy()
+  claim if run.first().motion == 0 { run.instants[index].height <= run.first().height }
+
+  if index > 0 { center_never_climbs(run, index - 1) }
+}
+
+// No run gets past a place where the rails are too far apart.
+pub proof fn never_crosses_a_hole(run: Run, hole: Mark, index: Int) {
+  require 0 <= index < run.instants.size, run.first().mark == 0
+  require run.course.rails.gap_at(hole) > run.course.roller.width * microns_per_cm
+  claim run.instants[index].mark <= hole
+
+  if index > 0 { never_crosses_a_hole(run, hole, index - 1) }
+}

@@ -1,0 +1,99 @@
+import ./instant { gravity }
+import ./motion { water_level }
+import ./units { meters }
+
+fn uphill() -> Rails {
+  Rails([0, 4, 8, 12, 16, 20, 24, 28], [10, 35, 60, 85, 110, 135, 160, 185])
+}
+
+// The energy as a physicist would measure it from what's shown, in meters of height.
+fn measured_energy(run: Run, now: Instant) -> F64 {
+  rim = now.spin(run.course.gyration) * run.course.gyration
+  meters(now.height) + (now.speed().powi(2) + rim.powi(2)) / (2.0 * gravity)
+}
+
+test "a double cone climbs spreading rails while its center sinks all the way" {
+  run = Run(uphill(), :cone)
+  expect run.ending() == :arrived and run.furthest().mark == 700
+  for i in 1..=700 { expect run.instants[i].height < run.instants[i - 1].height }
+
+  // Its radius goes from 57.35 cm to 10.98, and the rails rise 28.
+  expect run.first().height == 573_500
+  expect (run.last().height - 389_750).abs() < 200
+}
+
+test "a log stays where it is on the same rails" { expect Run(uphill(), :log).ending() == :stuck }
+
+test "a cone stays where it is on rails that climb and don't spread" {
+  expect Run(Rails([0, 4, 8, 12, 16, 20, 24, 28], [10; 8]), :cone).ending() == :stuck
+}
+
+test "a log rolls down a slope as the textbook says" {
+  // It gains 2/3 g sin θ each second, which is 0.2614 m/s at 1 in 25. Rolling resistance takes 3.3%
+  // of that, and the air takes 4.9% after 2.5 m.
+  run = Run(Rails([0, -4, -8, -12, -16, -20, -24, -28], [100; 8]), :log)
+  (from, to) = (run.instants[245], run.instants[255])
+  gain = (to.speed() - from.speed()) / (to.seconds - from.seconds)
+  expect gain.is_near(0.2614 * 0.967 * 0.951, 0.001)
+  expect (to.seconds - from.seconds).is_near(0.1 / run.instants[250].speed(), 0.001)
+  expect run.instants[700].angle.is_near(7.0056 / 0.3, 0.01)
+}
+
+test "wide rails trade travel for spin" {
+  run = Run(uphill(), :cone)
+  (narrow, wide) = (run.instants[400], run.instants[700])
+  expect wide.motion > narrow.motion and wide.speed() < narrow.speed()
+  expect wide.spin(run.course.gyration) > 1.5 * narrow.spin(run.course.gyration)
+}
+
+test "a sharp dip knocks out the motion that the textbook says" {
+  // A cylinder that's turned through θ keeps ((1 + 2 cos θ) / 3)² of its motion. Between two slopes
+  // of 3 in 4, cos θ is 0.28, which leaves 0.2704. Then it climbs 7.5 mm.
+  run = Run(Rails([75, 0, 75, 75, 75, 75, 75, 75], [100; 8]), :log)
+  kept = F64(run.instants[101].motion + 7500) / F64(run.instants[100].motion)
+  expect kept.is_near(0.2704, 0.001)
+}
+
+test "a roller that can't top a rise comes back once, and is chocked" {
+  run = Run(Rails([0, -10, -10, 5, 5, 5, 5, 5], [100; 8]), :log)
+  expect run.ending() == :fell_short and 250 < run.furthest().mark < 267
+  expect run.last().motion == 0 and 0 < run.last().mark < 30
+}
+
+test "it drops into the brook through a hole that's one centimeter long" {
+  run = Run(Rails([0, -10, -20, -30, -30, -30, -30, -30], [10, 10, 10, 10, 181, 10, 10, 10]), :log)
+  expect run.ending() == :dropped and run.last().mark == 400 and run.furthest().mark == 399
+
+  // Its center falls from 0 to -90 cm, which takes 0.428 s.
+  expect run.last().height == -900_000
+  expect (run.seconds() - run.instants[400].seconds).is_near(0.428, 0.001)
+}
+
+test "it drops at once if the first trestle is too wide" {
+  run = Run(Rails([0; 8], [201, 10, 10, 10, 10, 10, 10, 10]), :cone)
+  expect run.ending() == :dropped and run.last().mark == 0
+}
+
+// Some of the runs start high, since few random rails would get the roller going.
+test "any run rolls without slipping, in time, and never gains energy" (
+  rails: Rails,
+  roller: Roller,
+  is_launched: Bool,
+) {
+  set_time_limit(120s)
+  var tried = rails
+  if is_launched {
+    tried.trestles[0].height = 80
+    tried.trestles[0].gap = 10
+  }
+
+  run = Run(tried, roller)
+  for i in 1..run.instants.size {
+    (before, now) = (run.instants[i - 1], run.instants[i])
+    expect now.seconds > before.seconds and now.seconds.is_finite()
+    expect measured_energy(run, now) <= measured_energy(run, before) + 1e-12
+    seat = now.seat else continue
+    expect now.speed().is_near(now.spin(run.course.gyration) * meters(seat.radius), 1e-9)
+    expect now.height - roller.waist * 10_000 > water_level * 10_000
+  }
+}
