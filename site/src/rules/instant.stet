@@ -2,6 +2,7 @@
 //
 // Energy is counted as the height that it could lift the roller through, in micrometers. That way
 // the roller's weight drops out, and its height is its potential energy.
+import math { tau }
 import ./seat { Seat }
 import ./units { Mark, meters }
 
@@ -32,6 +33,8 @@ pub fn Instant.speed(self) -> F64 { (2.0 * gravity * meters(@motion) * (1.0 - @s
 pub fn Instant.spin(self, gyration: F64) -> F64 {
   (2.0 * gravity * meters(@motion) * @spin_share).sqrt() / gyration
 }
+
+pub fn turns_a_minute(spin: F64) -> F64 { spin * 60.0 / tau }
 
 // The speed and the spin that are shown have the energy that's counted, to within a nanometer.
 pub proof fn speed_and_spin_hold_the_motion(instant: Instant, gyration: F64) {

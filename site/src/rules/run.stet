@@ -36,6 +36,25 @@ pub fn Run.furthest(self) -> Instant {
   furthest
 }
 
+// The first instant at which it's on the highest rails that it reaches.
+pub fn Run.summit(self) -> Instant {
+  rails = @course.rails
+  var summit = @first()
+  for now in @instants {
+    if now.seat is not none and rails.height_at(now.mark) > rails.height_at(summit.mark) { summit = now }
+  }
+
+  summit
+}
+
+// How far the roller has seemed to climb by this instant, and how far its center has really sunk.
+// Both are in micrometers.
+pub fn Run.climb(self, now: Instant) -> Int {
+  @course.rails.height_at(now.mark) - @course.rails.height_at(0)
+}
+
+pub fn Run.descent(self, now: Instant) -> Int { @first().height - now.height }
+
 pub type Ending = arrived | dropped | stuck | fell_short
 
 pub fn Run.ending(self) -> Ending {
