@@ -15,9 +15,9 @@ pub type Share = F64 where 0.0 <= it <= 1.0
 
 pub data Instant {
   mark: Mark,
-  height: Int,  // This is the height of the center, in micrometers.
-  seat: Seat?,  // This is none once the roller has dropped through.
-  motion: Int = 0,  // This is the kinetic energy, of travel and spin together.
+  height: Int,              // This is the height of the center, in micrometers.
+  seat: Seat?,              // This is none once the roller has dropped through.
+  motion: Int = 0,          // This is the kinetic energy, of travel and spin together.
   spin_share: Share = 0.0,  // This much of the motion is spin.
   leg: Leg = :outward,
   seconds: F64 = 0.0,
@@ -27,7 +27,9 @@ pub data Instant {
 pub fn Instant.energy(self) -> Int { @height + @motion }
 
 // The center's speed, in meters a second.
-pub fn Instant.speed(self) -> F64 { (2.0 * gravity * meters(@motion) * (1.0 - @spin_share)).sqrt() }
+pub fn Instant.speed(self) -> F64 {
+  (2.0 * gravity * meters(@motion) * (1.0 - @spin_share)).sqrt()
+}
 
 // How fast it turns, in radians a second.
 pub fn Instant.spin(self, gyration: F64) -> F64 {
@@ -39,6 +41,7 @@ pub fn turns_a_minute(spin: F64) -> F64 { spin * 60.0 / tau }
 // The speed and the spin that are shown have the energy that's counted, to within a nanometer.
 pub proof fn speed_and_spin_hold_the_motion(instant: Instant, gyration: F64) {
   require 0 <= instant.motion <= 10_000_000, 0.1 <= gyration <= 1.0
+
   spec (speed, rim) = (instant.speed(), instant.spin(gyration) * gyration)
   claim ((speed * speed + rim * rim) / (2.0 * gravity) - meters(instant.motion)).abs() <= 1e-9
 }

@@ -5,7 +5,7 @@ import ./units { meters, microns_per_cm }
 // are blunt, since a roller that sank to a true point would spin there and never arrive anywhere.
 pub table Roller | title: Str    | width: Int | waist: Int | tip: Int {
   cone           | "Double cone" | 200        | 60         | 7
-  lemon          | "Lemon"       | 170        | 50         | 9
+  lemon          | "Lemon"       | 190        | 56         | 9
   top            | "Humming top" | 150        | 75         | 6
   spindle        | "Spindle"     | 260        | 48         | 8
   log            | "Honest log"  | 180        | 30         | 30

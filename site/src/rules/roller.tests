@@ -5,7 +5,7 @@ test "each profile runs from its waist to its tip" (roller: Roller) {
 
 test "halfway out, the cone is straight, the lemon bulges and the top is hollow" {
   expect Roller.cone.radius_at(1_000_000) == 335_000
-  expect Roller.lemon.radius_at(850_000) == 397_500
+  expect Roller.lemon.radius_at(950_000) == 442_500
   expect Roller.top.radius_at(750_000) == 289_999
 }
 

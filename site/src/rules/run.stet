@@ -41,7 +41,9 @@ pub fn Run.summit(self) -> Instant {
   rails = @course.rails
   var summit = @first()
   for now in @instants {
-    if now.seat is not none and rails.height_at(now.mark) > rails.height_at(summit.mark) { summit = now }
+    if now.seat is not none and rails.height_at(now.mark) > rails.height_at(summit.mark) {
+      summit = now
+    }
   }
 
   summit

@@ -1,0 +1,37 @@
+// A run on a lane, and what it earns.
+import ./lanes { Layout, Plan }
+import ./posts
+import ./run { Run }
+import ./units { microns_per_cm }
+
+pub type Rosette = uphill | brisk | lofty
+
+pub type Trial { pub readonly plan: Plan, pub readonly run: Run, pub readonly scores: List<Int> }
+  claim @scores == posts.scores(@plan.posts, @run)
+
+pub fn Trial.new(plan: Plan, layout: Layout) -> Trial {
+  admitted = plan.admit(layout)
+  run = Run(admitted.rails, admitted.roller)
+  Trial { plan, scores: posts.scores(plan.posts, run), run }
+}
+
+// When the post scored, if it did.
+pub fn Trial.seconds_at(self, post: Int) -> F64? { @run.instants[try @scores.get(post)].seconds }
+
+// How many posts had scored by this time.
+pub fn Trial.score_by(self, seconds: F64) -> Size {
+  @scores.count(at => @run.instants[at].seconds <= seconds)
+}
+
+pub fn Trial.earns(self, rosette: Rosette) -> Bool {
+  claim if result {
+    @scores.size == @plan.posts.size and @run.ending() != :dropped
+  }
+
+  if @scores.size < @plan.posts.size or @run.ending() == :dropped { return false }
+  match rosette {
+    :uphill => true
+    :brisk => @score_by(F64(@plan.brisk_seconds)) == @scores.size
+    :lofty => @run.climb(@run.summit()) >= @plan.lofty_cm * microns_per_cm
+  }
+}

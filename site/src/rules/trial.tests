@@ -1,0 +1,85 @@
+import ./lanes { Lane }
+import ./rails { Rails }
+import ./roller { Roller }
+
+fn brisk_answer(lane: Lane) -> Layout {
+  (roller, rails) = match lane {
+    :orchard =>
+      (Roller.cone, Rails([0, 4, 9, 14, 19, 24, 30, 36], [10, 55, 85, 107, 125, 145, 165, 186]))
+    :tramway =>
+      (Roller.cone, Rails([0, 6, 13, 19, 24, 28, 34, 42], [10, 72, 112, 137, 151, 164, 178, 193]))
+    :gate => (Roller.cone, Rails([0, 8, 14, 4, 0, 17, 27, 36], [10, 66, 87, 59, 30, 102, 153, 194]))
+    :culvert => (
+      Roller.spindle,
+      Rails([0, 4, 10, 19, 26, 24, 25, 35], [10, 79, 143, 196, 230, 241, 240, 240]),
+    )
+    :barn =>
+      (Roller.lemon, Rails([0, 2, 8, 12, 16, 18, 19, 26], [110, 142, 161, 172, 178, 181, 185, 189]))
+    :mill =>
+      (Roller.cone, Rails([0, 2, 6, 10, 4, 0, 15, 32], [10, 77, 130, 168, 145, 120, 140, 160]))
+    :postman =>
+      (Roller.cone, Rails([0, 4, 8, 13, 19, 26, 34, 46], [10, 62, 100, 126, 142, 150, 154, 156]))
+    :beacon =>
+      (Roller.top, Rails([0, 10, 21, 31, 40, 44, 22, 56], [10, 52, 80, 98, 110, 100, 68, 139]))
+  }
+
+  Layout { rails, roller }
+}
+
+fn lofty_answer(lane: Lane) -> Layout {
+  (roller, rails) = match lane {
+    :orchard =>
+      (Roller.cone, Rails([0, 4, 9, 14, 20, 27, 34, 42], [18, 46, 73, 100, 124, 145, 165, 184]))
+    :tramway =>
+      (Roller.cone, Rails([0, 7, 13, 19, 25, 32, 39, 46], [10, 46, 75, 102, 127, 151, 174, 197]))
+    :gate => (Roller.cone, Rails([0, 9, 14, 8, 3, 14, 30, 46], [10, 50, 68, 48, 30, 74, 132, 194]))
+    :culvert => (
+      Roller.spindle,
+      Rails([0, 7, 14, 21, 26, 30, 33, 36], [19, 77, 135, 189, 230, 251, 259, 260]),
+    )
+    :barn =>
+      (Roller.lemon, Rails([0, 4, 8, 12, 15, 19, 23, 28], [110, 136, 158, 174, 184, 189, 190, 190]))
+    :mill =>
+      (Roller.cone, Rails([0, 2, 6, 10, 4, 0, 20, 42], [10, 77, 130, 168, 145, 120, 155, 196]))
+    :postman =>
+      (Roller.cone, Rails([0, 6, 11, 16, 21, 27, 34, 41], [21, 59, 91, 117, 138, 154, 168, 182]))
+    :beacon =>
+      (Roller.top, Rails([0, 9, 18, 27, 36, 44, 51, 58], [10, 28, 45, 62, 82, 102, 124, 150]))
+  }
+
+  Layout { rails, roller }
+}
+
+fn earned(trial: Trial) -> List<Rosette> { Rosette.all.filter(rosette => trial.earns(rosette)) }
+
+test "every rosette can be won" {
+  for lane in Lane.all {
+    expect (lane, Trial(lane.plan(), brisk_answer(lane)).earns(:brisk)) == (lane, true)
+    expect (lane, Trial(lane.plan(), lofty_answer(lane)).earns(:lofty)) == (lane, true)
+  }
+}
+
+test "only the first lane works as it's found, and that leaves two rosettes to win" {
+  for lane in Lane.all {
+    expected: List<Rosette> = if lane == :orchard { [:uphill] } else { [] }
+    expect (lane, earned(Trial(lane.plan(), lane.plan().start))) == (lane, expected)
+  }
+}
+
+test "a brisk run needn't be lofty, nor a lofty one brisk" {
+  expect earned(Trial(Lane.orchard.plan(), brisk_answer(:orchard))) == [:uphill, :brisk]
+  expect earned(Trial(Lane.orchard.plan(), lofty_answer(:orchard))) == [:uphill, :lofty]
+}
+
+test "a roller that scores every post and then drops through wins nothing" {
+  var layout = brisk_answer(:orchard)
+  layout.rails.trestles[7].gap = 210
+  trial = Trial(Lane.orchard.plan(), layout)
+  expect trial.scores.size == 3 and earned(trial) == []
+}
+
+test "the culvert can't be narrowed, nor the foot of the hill raised" {
+  trial = Trial(Lane.culvert.plan(), Layout { rails: Rails([50; 8], [100; 8]) })
+  expect trial.run.course.rails
+    == Rails([0, 50, 50, 50, 50, 50, 50, 50], [100, 100, 100, 100, 230, 100, 100, 100])
+}
