@@ -5,11 +5,8 @@ with test_tabs
 test "the first screen has sky above and grass below" {
   tab = open_tab("/")
   wait(100ms)
-  box = tab.bounding_box(css("canvas"))
-  (sky, grass) = (
-    tab.color_at(css("canvas"), 2.0, 2.0),
-    tab.color_at(css("canvas"), box.width - 2.0, box.height - 2.0),
-  )
+  sky = tab.color_at(css("canvas"), 2.0, 2.0)
+  grass = tab.color_at(css("canvas"), 2.0, tab.bounding_box(css("canvas")).height * 0.7)
   expect sky.b > sky.g > sky.r
   expect grass.g > grass.r > grass.b
 }

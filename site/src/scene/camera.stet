@@ -26,19 +26,19 @@ pub type Camera {
 
 // The farmer turns his head a little to follow the roller, which is `watched` meters up the lane.
 pub fn Camera.new(width: F64, height: F64, swing: F64, watched: F64) -> Camera {
-  (yaw, pitch) = (mix(0.62, 0.0, swing), mix(0.2, 0.0, swing))
+  (yaw, pitch) = (mix(0.96, 0.0, swing), mix(0.19, 0.0, swing))
   level = Place { x: yaw.cos(), y: 0.0, z: yaw.sin() }
   back = Place { x: -yaw.sin() * pitch.cos(), y: pitch.sin(), z: yaw.cos() * pitch.cos() }
   upright = Place { x: yaw.sin() * pitch.sin(), y: pitch.cos(), z: -yaw.cos() * pitch.sin() }
 
   // He leans on his gate, which makes the hill look steeper than it is.
-  tilt = mix(0.06, 0.0, swing)
+  tilt = mix(0.075, 0.0, swing)
   Camera {
     width,
     height,
     swing,
-    scale: mix(min(width / 6.6, height / 4.1), min(width / 9.0, height / 3.8), swing),
-    target: Place { x: mix(1.2 + 0.4 * watched, 3.5, swing), y: mix(0.85, 0.45, swing), z: 0.0 },
+    scale: mix(min(width / 5.6, height / 3.7), min(width / 9.0, height / 3.8), swing),
+    target: Place { x: mix(0.9 + 0.55 * watched, 3.5, swing), y: mix(0.75, 0.45, swing), z: 0.0 },
     right: level * tilt.cos() - upright * tilt.sin(),
     up: upright * tilt.cos() + level * tilt.sin(),
     back,

@@ -9,11 +9,13 @@ import ./camera { Place }
 pub const bank = 1.5
 const foot = -1.1
 const head = 8.1
-const brow = -6.0
+pub const brow = -6.0
 const far_left = -16.0
-const far_right = 30.0
+pub const crest = 14.0
 
 pub const water: F64 = F64(water_level) / 100.0
+
+const coping = "#cfc4a8"
 
 pub data Hill { rise: F64 }
 
@@ -25,9 +27,8 @@ pub fn Hill.new(plan: Plan) -> Hill {
 // The place on the turf. The slope eases off far from the lane, and the far field tips toward us.
 pub fn Hill.at(self, x: F64, z: F64) -> Place {
   slope = @rise / 7.0 * 14.0 * (x / 14.0).tanh()
-  beyond = 0.9 * (max(x - head, 0.0) / 7.0).tanh()
-  field = max(-z - bank, 0.0) * (0.13 + 0.03 * (x * 0.5).sin())
-  Place { x, y: slope + beyond + field - 0.14, z }
+  field = max(-z - bank, 0.0) * (0.1 + 0.03 * (x * 0.5).sin())
+  Place { x, y: slope + field - 0.14, z }
 }
 
 pub fn paint_far_side(brush: Brush, hill: Hill) {
@@ -37,17 +38,19 @@ pub fn paint_far_side(brush: Brush, hill: Hill) {
       brush,
       hill,
       far_left,
-      far_right,
+      crest,
       z,
       z + 0.75,
       if stripe % 2 == 0 { "#8dbb58" } else { "#82b250" },
     )
   }
 
-  patch(brush, hill, head, far_right, -bank, bank, "#8dbb58")
+  patch(brush, hill, head, crest, -bank, bank, "#8dbb58")
   brook(brush)
-  side_wall(brush, hill)
-  head_wall(brush, hill)
+  wall(brush, hill, hill.at(foot, -bank), hill.at(head, -bank), 19, 66.0)
+  wall(brush, hill, hill.at(head, -bank), hill.at(head, bank), 6, 57.0)
+  patch(brush, hill, foot, head, -bank - 0.14, -bank, coping)
+  patch(brush, hill, head, head + 0.2, -bank - 0.14, bank, coping)
 }
 
 // The near bank fades as the camera comes round, and leaves the hill cut open.
@@ -56,10 +59,10 @@ pub fn paint_near_side(brush: Brush, hill: Hill) {
   brush.faded(swing * 4.0, () => section(brush, hill))
   brush.faded(1.6 - 2.0 * swing, () => {
     patch(brush, hill, far_left, foot, -bank, bank, "#86b653")
-    patch(brush, hill, far_left, far_right, bank, 9.0, "#7aab49")
-    patch(brush, hill, foot, head, bank, bank + 0.14, "#cfc4a8")
-    patch(brush, hill, far_left, far_right, 2.15, 3.45, "#dcc08a")
-    patch(brush, hill, far_left, far_right, 2.7, 2.9, "#a9b566")
+    patch(brush, hill, far_left, crest, bank, 9.0, "#7aab49")
+    patch(brush, hill, foot, head + 0.2, bank, bank + 0.14, coping)
+    patch(brush, hill, far_left, crest, 2.15, 3.45, "#dcc08a")
+    patch(brush, hill, far_left, crest, 2.7, 2.9, "#a9b566")
     for i in 0..110 { tuft(brush, hill, i) }
   })
 }
@@ -77,40 +80,39 @@ fn brook(brush: Brush) {
   brush.face(corners.map(((x, z)) => Place { x, y: water, z }), "#4f8fa3")
 }
 
-fn side_wall(brush: Brush, hill: Hill) {
-  bottom = [Place { x: head, y: water, z: -bank }, Place { x: foot, y: water, z: -bank }]
-  brush.face(edge(hill, foot, head, -bank) + bottom, "#8a806c")
+// Builds a wall down to the water, from the turf between two corners of the cutting.
+fn wall(brush: Brush, hill: Hill, from: Place, to: Place, stones: Int, lightness: F64) {
+  brush.face([from, to, Place { ..to, y: water }, Place { ..from, y: water }], "#766d5b")
   for course in 0..8 {
-    for stone in 0..20 { wall_stone(brush, hill, course, stone) }
-  }
+    for stone in 0..=stones {
+      start = F64(stone) - 0.5 * F64(course % 2)
+      (left, right) = (max(start + 0.03, 0.0), min(start + 0.97, F64(stones)))
+      if left >= right { continue }
 
-  patch(brush, hill, foot, head, -bank - 0.14, -bank, "#cfc4a8")
+      depth = 0.21 * F64(course)
+      corners = [(left, depth), (right, depth), (right, depth + 0.185), (left, depth + 0.185)]
+      shade = lightness + 7.0 * scatter(course * 31 + stone) - 2.2 * F64(course)
+      brush.face(
+        corners.map(
+          ((along, down)) => under_turf(hill, from + (to - from) * (along / F64(stones)), down)
+        ),
+        "hsl(42 17% {shade.round()}%)",
+      )
+    }
+  }
 }
 
 // The courses follow the slope, which helps the rails to look as if they climb.
-fn wall_stone(brush: Brush, hill: Hill, course: Int, stone: Int) {
-  start = foot + 0.48 * (F64(stone) - 0.5 * F64(course % 2))
-  (left, right) = (max(start + 0.02, foot), min(start + 0.46, head))
-  depth = 0.02 + 0.21 * F64(course)
-  corners = [(left, depth), (right, depth), (right, depth + 0.18), (left, depth + 0.18)]
-  lightness = 66.0 + 7.0 * scatter(course * 31 + stone) - 2.2 * F64(course)
-  brush.face(
-    corners.map(((x, down)) => Place { x, y: max(hill.at(x, -bank).y - down, water), z: -bank }),
-    "hsl(42 17% {lightness.round()}%)",
-  )
-}
-
-fn head_wall(brush: Brush, hill: Hill) {
-  (far, near) = (hill.at(head, -bank), hill.at(head, bank))
-  brush.face([far, near, Place { ..near, y: water }, Place { ..far, y: water }], "#7f7663")
+fn under_turf(hill: Hill, place: Place, depth: F64) -> Place {
+  Place { ..place, y: max(hill.at(place.x, place.z).y - depth, water) }
 }
 
 // The earth under the near bank, and the brook's water, as if they'd been sliced.
 fn section(brush: Brush, hill: Hill) {
   bed = water - 0.28
   hollow = [Place { x: foot, y: bed, z: bank }, Place { x: head, y: bed, z: bank }]
-  depths = [Place { x: far_right, y: -9.0, z: bank }, Place { x: far_left, y: -9.0, z: bank }]
-  (below, above) = (edge(hill, far_left, foot, bank), edge(hill, head, far_right, bank))
+  depths = [Place { x: crest, y: -9.0, z: bank }, Place { x: far_left, y: -9.0, z: bank }]
+  (below, above) = (edge(hill, far_left, foot, bank), edge(hill, head, crest, bank))
   brush.face(below + hollow + above + depths, "#7d5d41")
   brush.wire(below, "#6b9c3f", 5.0)
   brush.wire(above, "#6b9c3f", 5.0)
@@ -121,7 +123,7 @@ fn section(brush: Brush, hill: Hill) {
 
 fn tuft(brush: Brush, hill: Hill, i: Int) {
   z = if i % 2 == 0 { 1.7 + 0.4 * scatter(i) } else { 3.5 + 1.3 * scatter(i) }
-  brush.stand(hill.at(-1.5 + 12.0 * scatter(i + 500), z), () => {
+  brush.stand(hill.at(-2.0 + 14.0 * scatter(i + 500), z), () => {
     brush.line([point(-4.0, -7.0), point(0.0, 0.0), point(0.5, -10.0)], "#5d9138", 1.2)
     brush.line([point(0.0, 0.0), point(5.0, -7.0)], "#5d9138", 1.2)
     if i % 3 == 0 {

@@ -5,8 +5,10 @@ import ../rules/trial { Trial }
 import ./brush { Brush }
 import ./camera { Camera }
 import ./land { Hill }
+import ./markers
 import ./props
 import ./sky
+import ./track
 
 // `swing` is 0 for the farmer's view, and 1 for the side.
 pub data Shot { width: F64, height: F64, seconds: F64, swing: F64 }
@@ -21,5 +23,7 @@ pub fn paint(pen: CanvasRenderingContext2D, trial: Trial, shot: Shot) {
   sky.paint(brush)
   land.paint_far_side(brush, hill)
   props.paint(brush, hill)
+  markers.paint(brush, trial, hill, shot.seconds)
+  track.paint(brush, trial, pose)
   land.paint_near_side(brush, hill)
 }

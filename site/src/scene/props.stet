@@ -1,19 +1,35 @@
 // What stands in the far field. These are cutouts, measured in centimeters from their feet.
 import ./brush { Brush, point, scatter }
-import ./land { Hill }
+import ./land { Hill, brow, crest }
 
 pub fn paint(brush: Brush, hill: Hill) {
-  brush.stand(hill.at(9.4, -6.0), () => cottage(brush))
-  for x in [21.0, 15.5, 12.2, 5.9, 1.1, -2.6, -7.0] {
-    brush.stand(hill.at(x, -6.0), () => tree(brush))
+  brush.stand(hill.at(crest, -1.2), () => cottage(brush))
+  for (x, z) in [
+    (crest, -4.4),
+    (crest, 5.4),
+    (10.5, brow),
+    (5.6, brow),
+    (1.1, brow),
+    (-2.6, brow),
+  ] {
+    brush.stand(hill.at(x, z), () => tree(brush))
   }
 
-  for i in reverse 0..75 {
-    brush.stand(hill.at(F64(i) * 0.55 - 14.0, -5.9), () => bush(brush, i))
-  }
-
-  for (x, z) in [(11.0, -3.6), (7.7, -4.4), (3.1, -4.7), (-0.5, -3.6)] {
+  hedges(brush, hill)
+  for (x, z) in [(11.0, 0.9), (8.6, -4.6), (3.1, -4.7), (-0.5, -3.6)] {
     brush.stand(hill.at(x, z), () => sheep(brush))
+  }
+}
+
+// One hedge runs along the crest, with a gap for the road, and the other comes down the field.
+fn hedges(brush: Brush, hill: Hill) {
+  for i in 0..32 {
+    z = brow + 0.48 * F64(i)
+    if not 1.9 < z < 3.7 { brush.stand(hill.at(crest, z), () => bush(brush, i)) }
+  }
+
+  for i in 0..44 {
+    brush.stand(hill.at(crest - 0.55 * F64(i), brow), () => bush(brush, i))
   }
 }
 
