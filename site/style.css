@@ -36,8 +36,11 @@ body { background: var(--paper); color: var(--ink); }
 
 main {
   display: grid;
-  grid-template: "stage panel" minmax(340px, 1fr) "benches panel" auto / minmax(0, 1fr) 320px;
-  gap: 10px;
+  grid-template:
+    "stage panel" minmax(340px, 1fr)
+    "transport panel" auto
+    "benches panel" auto / minmax(0, 1fr) 320px;
+  gap: 8px 12px;
 }
 
 /* The stage */
@@ -51,3 +54,8 @@ main {
 }
 
 .stage canvas { position: absolute; inset: 0; width: 100%; height: 100%; }
+
+.transport { grid-area: transport; display: flex; align-items: center; gap: 8px; }
+.transport input { flex: 1; min-width: 60px; }
+.roll { min-width: 9.5rem; font-size: 1rem; font-weight: 600; }
+.clock { min-width: 3.2em; color: var(--faint); text-align: end; white-space: nowrap; }

@@ -1,4 +1,6 @@
+import widgets/tooltips
 import ./stage { Stage }
+import ./transport { Transport }
 
 view Page() {
   <div class="app light">
@@ -7,6 +9,8 @@ view Page() {
     </header>
     <main>
       <Stage/>
+      <Transport/>
     </main>
+    <tooltips.Tooltips/>
   </div>
 }

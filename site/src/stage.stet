@@ -1,8 +1,8 @@
 // The canvas that the run is shown on.
 import browser
-import ./rules/lanes { Lane }
-import ./rules/trial { Trial }
 import ./scene/picture { Shot }
+import ./show
+import ./workshop
 
 pub view Stage() {
   var size = (0, 0)
@@ -12,7 +12,7 @@ pub view Stage() {
   }
 
   task repaint {
-    restart on @size
+    restart on @size, show.reel, workshop.lane, workshop.layout
 
     await next_draw()
     paint(document.element("canvas#scene"), @size.0, @size.1)
@@ -31,8 +31,14 @@ pub view Stage() {
 fn paint(canvas: HTMLCanvasElement, width: Int, height: Int) {
   if width == 0 or height == 0 { return }
   pen = sharp_pen(canvas, width, height) else return
-  shot = Shot { width: F64(width), height: F64(height), seconds: 0.0, swing: 0.0 }
-  picture.paint(pen, Trial(Lane.orchard.plan(), Lane.orchard.plan().start), shot)
+  shot = Shot {
+    width: F64(width),
+    height: F64(height),
+    seconds: show.reel.seconds,
+    swing: show.reel.eased_swing(),
+  }
+
+  picture.paint(pen, workshop.trial, shot)
 }
 
 // Gives the canvas as many pixels as the screen has there, and a pen that works in the page's.

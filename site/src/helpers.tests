@@ -1,0 +1,18 @@
+// Steps that several files' page tests share.
+import test_tabs { BrowserTab, css, open_tab, wait }
+
+// Four frames a second keeps a long run quick to test.
+pub fn open_page(address: Str = "/") -> BrowserTab {
+  tab = open_tab(address)
+  tab.set_frame_rate(4)
+  wait(500ms)
+  tab
+}
+
+pub fn text_of(tab: BrowserTab, selector: Str) -> Text { tab.texts(css(selector)).join(" | ") }
+
+// Goes straight to the end of the run, and waits for the camera.
+pub fn skip(tab: BrowserTab) {
+  tab.click("Skip to the end")
+  wait(2500ms)
+}

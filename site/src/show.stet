@@ -1,0 +1,37 @@
+// Plays the run back.
+import ./rules/pose { pose_at }
+import ./rules/reel { Reel, Viewpoint }
+import ./workshop
+
+pub const fast_pace = 3
+
+pub var reel = Reel {}
+pub var is_fast = false
+
+pub live length = workshop.trial.run.seconds()
+pub live pose = pose_at(workshop.trial.run, @reel.seconds)
+
+pub fn roll_or_pause() {
+  if @reel.is_under_way() { @reel.is_paused = not @reel.is_paused } else { @reel.start() }
+}
+
+pub fn reset() { @reel.reset() }
+pub fn look_from(viewpoint: Viewpoint) { @reel.look_from(viewpoint) }
+pub fn seek(seconds: F64) { @reel.seek(seconds, @length) }
+pub fn skip_to_end() { @reel.skip_to_end(@length) }
+pub fn toggle_pace() { @is_fast = not @is_fast }
+
+task play {
+  run while @reel.is_playing() or @reel.is_swinging()
+
+  var last_frame = await Window.next_frame()
+  loop {
+    now = await Window.next_frame()
+    if Window.matches_media("(prefers-reduced-motion: reduce)") { @reel.finish_swing() }
+
+    // A hidden tab gets no frames, so a long gap counts as a short one.
+    elapsed = (now - last_frame).clamp(0.0, 250.0) / 1000.0
+    @reel.advance(elapsed, if @is_fast { F64(fast_pace) } else { 1.0 }, @length)
+    last_frame = now
+  }
+}
