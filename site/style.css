@@ -59,3 +59,57 @@ main {
 .transport input { flex: 1; min-width: 60px; }
 .roll { min-width: 9.5rem; font-size: 1rem; font-weight: 600; }
 .clock { min-width: 3.2em; color: var(--faint); text-align: end; white-space: nowrap; }
+
+.legend {
+  position: absolute;
+  inset: 10px auto auto 12px;
+  display: flex;
+  flex-wrap: wrap;
+  gap: 0 18px;
+  margin: 0;
+  padding: 0;
+  font-size: 0.85rem;
+  list-style: none;
+  animation: appear 0.6s 1s both;
+}
+
+.legend li { margin: 0; }
+.legend li::before { content: ""; display: inline-block; width: 22px; margin: 0 6px 4px 0; }
+.legend .path { color: var(--truth); font-weight: 600; }
+.legend .path::before { border-top: 3px solid; }
+.legend .level::before { border-top: 2px dashed; }
+
+@keyframes appear { from { opacity: 0; } }
+
+.gauges {
+  position: absolute;
+  inset: auto 0 0;
+  display: flex;
+  flex-wrap: wrap;
+  align-items: center;
+  gap: 4px 16px;
+  padding: 7px 14px;
+  background: #3d2e21;
+  color: #fff8e7;
+  font-variant-numeric: tabular-nums;
+  visibility: hidden;
+  translate: 0 100%;
+  transition: translate 0.6s, visibility 0.6s;
+}
+
+.gauges.shown { visibility: visible; translate: 0; }
+.gauges dl { display: grid; flex: 1 1 480px; grid-template-columns: 6fr 7fr 6fr 5fr 4fr; margin: 0; }
+.gauges dt { color: #dcc9a8; font-size: 0.75rem; font-weight: 400; }
+.gauges dd { margin: 0; font-weight: 600; white-space: nowrap; }
+.gauges .true dd { color: #ff9ec6; }
+
+.energy { flex: 1 1 340px; }
+.energy .height { --color: #ff9ec6; }
+.energy .travel { --color: #7fcbe6; }
+.energy .spin { --color: #ffc533; }
+.energy .lost, .energy .bar { --color: #84715c; }
+.energy .bar { display: flex; height: 11px; overflow: hidden; border-radius: 6px; }
+.energy .bar, .energy span { background: var(--color); }
+.energy ul { display: grid; grid-template-columns: repeat(4, 1fr); margin: 4px 0 0; padding: 0; list-style: none; }
+.energy li { margin: 0; font-size: 0.75rem; white-space: nowrap; }
+.energy li::before { content: "● " / ""; color: var(--color); }

@@ -1,5 +1,6 @@
 // The canvas that the run is shown on.
 import browser
+import ./gauges { Gauges, Legend }
 import ./scene/picture { Shot }
 import ./show
 import ./workshop
@@ -25,6 +26,8 @@ pub view Stage() {
       aria-label="A country lane"
       on.mount={watch_size(element)}
     ></canvas>
+    if show.reel.viewpoint == :side { <Legend/> }
+    <Gauges/>
   </section>
 }
 

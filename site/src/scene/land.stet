@@ -109,7 +109,7 @@ fn under_turf(hill: Hill, place: Place, depth: F64) -> Place {
 
 // The earth under the near bank, and the brook's water, as if they'd been sliced.
 fn section(brush: Brush, hill: Hill) {
-  bed = water - 0.28
+  bed = water - 0.4
   hollow = [Place { x: foot, y: bed, z: bank }, Place { x: head, y: bed, z: bank }]
   depths = [Place { x: crest, y: -9.0, z: bank }, Place { x: far_left, y: -9.0, z: bank }]
   (below, above) = (edge(hill, far_left, foot, bank), edge(hill, head, crest, bank))

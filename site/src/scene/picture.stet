@@ -9,6 +9,7 @@ import ./markers
 import ./props
 import ./sky
 import ./track
+import ./truth
 
 // `swing` is 0 for the farmer's view, and 1 for the side.
 pub data Shot { width: F64, height: F64, seconds: F64, swing: F64 }
@@ -23,7 +24,9 @@ pub fn paint(pen: CanvasRenderingContext2D, trial: Trial, shot: Shot) {
   sky.paint(brush)
   land.paint_far_side(brush, hill)
   props.paint(brush, hill)
+  truth.paint_haze(brush)
   markers.paint(brush, trial, hill, shot.seconds)
   track.paint(brush, trial, pose)
   land.paint_near_side(brush, hill)
+  truth.paint(brush, trial.run, pose)
 }

@@ -1,0 +1,55 @@
+import test_tabs { BrowserTab, TestColor, css, wait }
+import ./helpers { open_page, skip, text_of }
+
+with test_tabs
+
+const path_color = TestColor { r: 194, g: 24, b: 91, a: 255 }
+const scored_color = TestColor { r: 255, g: 197, b: 51, a: 255 }
+
+// The color that the side view has at a place, which is in meters.
+fn color_at(tab: BrowserTab, x: F64, y: F64) -> TestColor {
+  box = tab.bounding_box(css("canvas"))
+  scale = min(box.width / 9.0, box.height / 4.3)
+  tab.color_at(
+    css("canvas"),
+    box.width / 2.0 + (x - 3.5) * scale,
+    box.height / 2.0 - (y - 0.05) * scale,
+  )
+}
+
+// On the first lane at 3.5 m, the rails are 17.5 cm up and 103 apart, so the radius is 32.7 cm and
+// the center is at 50.2. At 6.5 m they're 32.5 up and 164 apart, which puts it at 49.0.
+test "the true path is drawn through the center, and only as far as the roller has come" {
+  tab = open_page()
+  tab.click("Side view")
+  tab.type("Time in the run", "650")
+  wait(2500ms)
+  expect color_at(tab, 3.5, 0.502) == path_color and color_at(tab, 3.5, 0.45) != path_color
+  expect color_at(tab, 6.5, 0.49) != path_color
+  skip(tab)
+  expect color_at(tab, 6.5, 0.49) == path_color
+}
+
+// The disks are 1.31 m above a slope that rises 30 cm in 7 m.
+test "a post turns gold once the roller has passed it" {
+  tab = open_page()
+  tab.click("Side view")
+  tab.type("Time in the run", "550")
+  wait(2500ms)
+  expect color_at(tab, 2.12, 1.395) == scored_color and color_at(tab, 6.62, 1.57) != scored_color
+  skip(tab)
+  expect color_at(tab, 6.62, 1.57) == scored_color
+}
+
+// The radius goes from 57.35 cm to 13.89, while the rails rise 35.
+test "the gauges show the rails going up and the center going down" {
+  tab = open_page()
+  expect tab.texts(css(".gauges dd")) == []
+  tab.click("Side view")
+  wait(2500ms)
+  expect text_of(tab, ".gauges dd") == "level | level | 57.4 cm | 0 cm/s | 0 rpm"
+  expect text_of(tab, ".energy li") == "Height 100% | Travel 0% | Spin 0% | Lost 0%"
+  skip(tab)
+  expect text_of(tab, ".gauges dd") == "up 35.0 cm | down 8.5 cm | 13.9 cm | 0 cm/s | 0 rpm"
+  expect text_of(tab, ".energy li") == "Height 0% | Travel 0% | Spin 0% | Lost 100%"
+}
