@@ -17,31 +17,31 @@ fn color_at(tab: BrowserTab, x: F64, y: F64) -> TestColor {
   )
 }
 
-// On the first lane at 3.5 m, the rails are 17.5 cm up and 103 apart, so the radius is 32.7 cm and
-// the center is at 50.2. At 6.5 m they're 32.5 up and 164 apart, which puts it at 49.0.
+// On the first lane at 3.5 m, the rails are 14 cm up and 101 apart, so the radius is 33.2 cm and
+// the center is at 47.2. At 6.5 m they're 26 up and 179 apart, which puts it at 38.6.
 test "the true path is drawn through the center, and only as far as the roller has come" {
   tab = open_page()
   tab.click("Side view")
-  tab.type("Time in the run", "650")
+  tab.type("Time in the run", "700")
   wait(2500ms)
-  expect color_at(tab, 3.5, 0.502) == path_color and color_at(tab, 3.5, 0.45) != path_color
-  expect color_at(tab, 6.5, 0.49) != path_color
+  expect color_at(tab, 3.5, 0.472) == path_color and color_at(tab, 3.5, 0.42) != path_color
+  expect color_at(tab, 6.5, 0.386) != path_color
   skip(tab)
-  expect color_at(tab, 6.5, 0.49) == path_color
+  expect color_at(tab, 6.5, 0.386) == path_color
 }
 
-// The disks are 1.31 m above a slope that rises 30 cm in 7 m.
+// The disks are 1.31 m above a slope that rises 25 cm in 7 m.
 test "a post turns gold once the roller has passed it" {
   tab = open_page()
   tab.click("Side view")
   tab.type("Time in the run", "550")
   wait(2500ms)
-  expect color_at(tab, 2.12, 1.395) == scored_color and color_at(tab, 6.62, 1.57) != scored_color
+  expect color_at(tab, 2.12, 1.38) == scored_color and color_at(tab, 6.62, 1.53) != scored_color
   skip(tab)
-  expect color_at(tab, 6.62, 1.57) == scored_color
+  expect color_at(tab, 6.62, 1.53) == scored_color
 }
 
-// The radius goes from 57.35 cm to 13.89, while the rails rise 35.
+// The radius goes from 57.35 cm to 9.12, while the rails rise 28.
 test "the gauges show the rails going up and the center going down" {
   tab = open_page()
   expect tab.texts(css(".gauges dd")) == []
@@ -50,6 +50,6 @@ test "the gauges show the rails going up and the center going down" {
   expect text_of(tab, ".gauges dd") == "level | level | 57.4 cm | 0 cm/s | 0 rpm"
   expect text_of(tab, ".energy li") == "Height 100% | Travel 0% | Spin 0% | Lost 0%"
   skip(tab)
-  expect text_of(tab, ".gauges dd") == "up 35.0 cm | down 8.5 cm | 13.9 cm | 0 cm/s | 0 rpm"
+  expect text_of(tab, ".gauges dd") == "up 28.0 cm | down 20.2 cm | 9.1 cm | 0 cm/s | 0 rpm"
   expect text_of(tab, ".energy li") == "Height 0% | Travel 0% | Spin 0% | Lost 100%"
 }

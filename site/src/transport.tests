@@ -13,12 +13,12 @@ test "the run plays for the farmer, and then again from the side" {
   set_time_limit(120s)
   tab = open_page()
   tab.click("Let it roll")
-  wait(13500ms)
-  expect is_on(tab, "Farmer's view") and clock(tab) == 12.4
+  wait(12500ms)
+  expect is_on(tab, "Farmer's view") and clock(tab) == 11.2
   wait(5s)
   expect is_on(tab, "Side view") and 0.0 < clock(tab) < 3.0
   expect becomes_true(13s, () => tab.is_visible("Roll again"))
-  expect is_on(tab, "Side view") and clock(tab) == 12.4
+  expect is_on(tab, "Side view") and clock(tab) == 11.2
   tab.click("Roll again")
   wait(3s)
   expect is_on(tab, "Farmer's view") and clock(tab) < 2.0
@@ -44,9 +44,9 @@ test "the slider goes to any time, and waits there" {
   tab = open_page()
   tab.type("Time in the run", "500")
   wait(1s)
-  expect clock(tab) == 6.2 and tab.is_visible("Carry on")
+  expect clock(tab) == 5.6 and tab.is_visible("Carry on")
   skip(tab)
-  expect clock(tab) == 12.4 and is_on(tab, "Side view") and tab.value("Time in the run") == "1000"
+  expect clock(tab) == 11.2 and is_on(tab, "Side view") and tab.value("Time in the run") == "1000"
 }
 
 test "a hidden tab misses none of the run" {

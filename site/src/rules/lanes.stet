@@ -74,14 +74,14 @@ fn orchard() -> Plan {
     brief: "These rails are ready. Let the roller go, and watch it climb. Then see if you can make it climb higher, or faster.",
     posts: [
       Post { mark: 200, ribbon: 8 },
-      Post { mark: 400, ribbon: 18 },
-      Post { mark: 650, ribbon: 30 },
+      Post { mark: 400, ribbon: 16 },
+      Post { mark: 650, ribbon: 25 },
     ],
     start: Layout {
-      rails: Rails([0, 5, 10, 15, 20, 25, 30, 35], [10, 42, 68, 92, 114, 134, 154, 174]),
+      rails: Rails([0, 4, 8, 12, 16, 20, 24, 28], [10, 36, 62, 88, 114, 140, 166, 192]),
     },
-    brisk_seconds: 10,
-    lofty_cm: 42,
+    brisk_seconds: 9,
+    lofty_cm: 40,
   }
 }
 

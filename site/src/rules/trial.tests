@@ -5,7 +5,7 @@ import ./roller { Roller }
 fn brisk_answer(lane: Lane) -> Layout {
   (roller, rails) = match lane {
     :orchard =>
-      (Roller.cone, Rails([0, 4, 9, 14, 19, 24, 30, 36], [10, 55, 85, 107, 125, 145, 165, 186]))
+      (Roller.cone, Rails([0, 4, 8, 12, 16, 20, 24, 28], [10, 60, 90, 112, 130, 148, 166, 186]))
     :tramway =>
       (Roller.cone, Rails([0, 6, 13, 19, 24, 28, 34, 42], [10, 72, 112, 137, 151, 164, 178, 193]))
     :gate => (Roller.cone, Rails([0, 8, 14, 4, 0, 17, 27, 36], [10, 66, 87, 59, 30, 102, 153, 194]))
