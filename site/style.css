@@ -47,6 +47,7 @@ main {
 
 .stage {
   grid-area: stage;
+  container-type: size;
   position: relative;
   overflow: hidden;
   border: 1px solid var(--edge);
@@ -113,3 +114,30 @@ main {
 .energy ul { display: grid; grid-template-columns: repeat(4, 1fr); margin: 4px 0 0; padding: 0; list-style: none; }
 .energy li { margin: 0; font-size: 0.75rem; white-space: nowrap; }
 .energy li::before { content: "● " / ""; color: var(--color); }
+
+/* The bubble keeps its place over the farmer, whose size is set in scene/farmer.stet. */
+.remark {
+  --size: min(100cqh / 430, 100cqw / 760);
+  position: absolute;
+  bottom: calc(var(--size) * 222);
+  left: calc(var(--size) * 22);
+  max-width: max(calc(var(--size) * 230), 170px);
+  margin: 0;
+  padding: 0.45em 0.8em;
+  border-radius: 14px;
+  background: #fffdf5;
+  font: italic max(calc(var(--size) * 17), 13px) / 1.25 var(--font-heading);
+  filter: drop-shadow(0 2px 2px rgb(40 50 20 / 0.35));
+  animation: appear 0.25s both;
+}
+
+.remark::after {
+  content: "";
+  position: absolute;
+  top: calc(100% - 1px);
+  left: calc(var(--size) * 52);
+  width: 18px;
+  height: 14px;
+  background: inherit;
+  clip-path: polygon(0 0, 100% 0, 85% 100%);
+}

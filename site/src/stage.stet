@@ -1,6 +1,7 @@
 // The canvas that the run is shown on.
 import browser
 import ./gauges { Gauges, Legend }
+import ./rules/mood { mood }
 import ./scene/picture { Shot }
 import ./show
 import ./workshop
@@ -26,9 +27,16 @@ pub view Stage() {
       aria-label="A country lane"
       on.mount={watch_size(element)}
     ></canvas>
-    if show.reel.viewpoint == :side { <Legend/> }
+    if show.reel.viewpoint == :side { <Legend/> } else { <Remark/> }
     <Gauges/>
   </section>
+}
+
+view Remark() {
+  live is_released = show.reel.cue != :ready and show.reel.cue != :rewinding
+  live remark = mood(workshop.trial.run, show.pose, @is_released).remark
+
+  <p class="remark" key={@remark}>{@remark}</p>
 }
 
 fn paint(canvas: HTMLCanvasElement, width: Int, height: Int) {

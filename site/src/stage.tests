@@ -53,3 +53,14 @@ test "the gauges show the rails going up and the center going down" {
   expect text_of(tab, ".gauges dd") == "up 28.0 cm | down 20.2 cm | 9.1 cm | 0 cm/s | 0 rpm"
   expect text_of(tab, ".energy li") == "Height 0% | Travel 0% | Spin 0% | Lost 100%"
 }
+
+test "the farmer scoffs, is baffled, and is left behind for the side view" {
+  tab = open_page()
+  expect text_of(tab, ".remark") == "Roll uphill? Nothing rolls uphill. Not on my land."
+  tab.type("Time in the run", "600")
+  expect text_of(tab, ".remark") == "That's uphill, that is!"
+  tab.type("Time in the run", "1000")
+  expect text_of(tab, ".remark") == "Well, I'll be blowed. It rolled uphill!"
+  tab.click("Side view")
+  expect text_of(tab, ".remark") == ""
+}

@@ -38,7 +38,7 @@ pub fn Camera.new(width: F64, height: F64, swing: F64, watched: F64) -> Camera {
     height,
     swing,
     scale: mix(min(width / 5.6, height / 3.7), min(width / 9.0, height / 4.3), swing),
-    target: Place { x: mix(0.9 + 0.55 * watched, 3.5, swing), y: mix(0.75, 0.05, swing), z: 0.0 },
+    target: Place { x: mix(1.1 + 0.22 * watched, 3.5, swing), y: mix(0.75, 0.05, swing), z: 0.0 },
     right: level * tilt.cos() - upright * tilt.sin(),
     up: upright * tilt.cos() + level * tilt.sin(),
     back,

@@ -1,9 +1,11 @@
 // The whole picture, painted from back to front.
 import browser
+import ../rules/mood { bafflement }
 import ../rules/pose { pose_at }
 import ../rules/trial { Trial }
 import ./brush { Brush }
 import ./camera { Camera }
+import ./farmer
 import ./land { Hill }
 import ./markers
 import ./props
@@ -29,4 +31,5 @@ pub fn paint(pen: CanvasRenderingContext2D, trial: Trial, shot: Shot) {
   track.paint(brush, trial, pose)
   land.paint_near_side(brush, hill)
   truth.paint(brush, trial.run, pose)
+  farmer.paint(brush, bafflement(trial.run, pose), shot.seconds)
 }

@@ -16,8 +16,10 @@ pub fn paint(brush: Brush, hill: Hill) {
   }
 
   hedges(brush, hill)
-  for (x, z) in [(11.0, 0.9), (8.6, -4.6), (3.1, -4.7), (-0.5, -3.6)] {
-    brush.stand(hill.at(x, z), () => sheep(brush))
+
+  // The sheep leave the side view, where they'd be in the way of the path.
+  for (x, z) in [(11.0, 0.9), (9.6, -2.9), (3.1, -4.7), (5.6, -5.0)] {
+    brush.faded(1.0 - brush.camera.swing, () => brush.stand(hill.at(x, z), () => sheep(brush)))
   }
 }
 

@@ -15,8 +15,8 @@ pub fn paint(brush: Brush) {
   size = brush.camera.scale / 100.0
   slide = brush.camera.swing * 260.0
   brush.at(origin, size, () => {
-    brush.disk(slide - 330.0, -78.0, 44.0, "rgb(255 250 215 / 0.4)")
-    brush.disk(slide - 330.0, -78.0, 27.0, "#fff6c9")
+    brush.disk(slide - 270.0, -56.0, 44.0, "rgb(255 250 215 / 0.4)")
+    brush.disk(slide - 270.0, -56.0, 27.0, "#fff6c9")
     for i in -5..5 {
       cloud(brush, F64(i) * 250.0 + slide, -55.0 - 110.0 * scatter(i + 9), 0.6 + 0.6 * scatter(i))
     }

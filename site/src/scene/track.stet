@@ -4,7 +4,7 @@ import ../rules/pose { Pose }
 import ../rules/rails { Rails, trestle_count, trestle_spacing }
 import ../rules/trial { Trial }
 import ../rules/units { lane_length, meters }
-import ./brush { Brush, point }
+import ./brush { Brush, scatter }
 import ./camera { Place }
 import ./land { water }
 import ./turning
@@ -36,6 +36,8 @@ pub fn paint(brush: Brush, trial: Trial, pose: Pose) {
       :leg(top, is_stone) => paint_leg(brush, top, is_stone)
     }
   }
+
+  paint_splash(brush, pose, F64(roller.waist) / 100.0)
 }
 
 // The top inner edge of a rail, which is what the roller touches. `side` is 1 for the near rail.
@@ -105,4 +107,22 @@ fn paint_bale(brush: Brush, trial: Trial) {
       brush.wire([corner + across * part, top + across * part], "#a37d2c", 1.0)
     }
   }
+}
+
+// The spray rises as the roller goes into the brook.
+fn paint_splash(brush: Brush, pose: Pose, waist: F64) {
+  depth = (water - (pose.y - waist)) / (waist / 2.0)
+  if depth <= 0.0 { return }
+  brush.stand(Place { x: pose.x, y: water, z: 0.0 }, () => {
+    for i in 0..36 {
+      aside = (45.0 + 55.0 * scatter(i)) * (if i % 2 == 0 { 1.0 } else { -1.0 })
+      height = scatter(i + 70) * aside.abs() * depth
+      brush.disk(
+        aside,
+        -height,
+        2.0 + 3.5 * scatter(i + 40),
+        if i % 3 == 0 { "#8fcbe0" } else { "#e4f5fb" },
+      )
+    }
+  })
 }

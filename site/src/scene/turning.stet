@@ -5,6 +5,7 @@ import ../rules/roller { Roller }
 import ../rules/units { meters, microns_per_cm }
 import ./brush { Brush }
 import ./camera { Place }
+import ./land { water }
 
 // The bands are numbered from the far tip to the near one.
 pub const band_count = 20
@@ -29,13 +30,9 @@ pub fn paint_band(brush: Brush, roller: Roller, pose: Pose, band: Int) {
     normal = Place { x: middle.cos() * taper.cos(), y: middle.sin() * taper.cos(), z: taper.sin() }
     if not brush.camera.faces(on_ring(pose, far, middle), normal) { continue }
 
+    corners = [(far, from), (far, to), (near, to), (near, from)]
     brush.face(
-      [
-        on_ring(pose, far, from),
-        on_ring(pose, far, to),
-        on_ring(pose, near, to),
-        on_ring(pose, near, from),
-      ],
+      corners.map(((ring, bearing)) => afloat(brush, on_ring(pose, ring, bearing))),
       paintwork(facet, normal.dot(sunlight)),
     )
   }
@@ -58,6 +55,11 @@ fn on_ring(pose: Pose, ring: Ring, bearing: F64) -> Place {
     y: pose.y + ring.radius * bearing.sin(),
     z: ring.z,
   }
+}
+
+// What's under the water is hidden from the farmer, and shows from the side.
+fn afloat(brush: Brush, place: Place) -> Place {
+  Place { ..place, y: max(place.y, water - brush.camera.swing) }
 }
 
 fn paintwork(facet: Int, light: F64) -> Text {

@@ -1,0 +1,27 @@
+import ./pose { pose_at }
+import ./rails { Rails }
+
+// Each mood that he passes through in a run.
+fn moods(run: Run) -> List<Mood> {
+  var seen = List<Mood>()
+  for now in run.instants {
+    next = mood(run, pose_at(run, now.seconds), true)
+    if seen.last() != next { seen.push(next) }
+  }
+
+  seen
+}
+
+test "he grows more baffled as the roller climbs" {
+  run = Run(Rails([0, 6, 12, 18, 24, 30, 36, 42], [10, 36, 62, 88, 114, 140, 166, 192]), :cone)
+  expect moods(run) == [:waiting, :puzzled, :baffled, :shaken, :astounded, :converted]
+}
+
+test "he isn't fooled by a roller that sticks, goes downhill, comes back or drops" {
+  expect moods(Run(Rails([0; 8], [100; 8]), :log)) == [:smug]
+  expect moods(Run(Rails([0, -4, -8, -12, -16, -20, -24, -28], [100; 8]), :log))
+    == [:waiting, :unimpressed]
+  expect moods(Run(Rails([0, -10, -10, 5, 5, 5, 5, 5], [100; 8]), :log)).last() == :relieved
+  expect moods(Run(Rails([0; 8], [10, 280, 10, 10, 10, 10, 10, 10]), :cone))
+    == [:waiting, :splashed]
+}
