@@ -15,6 +15,7 @@
   --leaf: #3c7032;
 }
 
+h2, h3 { margin: 0; font-family: var(--font-heading); letter-spacing: 0; }
 body { background: var(--paper); color: var(--ink); }
 
 /* The frame */
@@ -33,6 +34,7 @@ body { background: var(--paper); color: var(--ink); }
 
 .masthead { display: flex; flex-wrap: wrap; align-items: center; gap: 6px 20px; }
 .masthead h1 { margin: 0; font-size: 1.55rem; letter-spacing: 0; }
+.tools { display: flex; margin-left: auto; }
 
 main {
   display: grid;
@@ -141,3 +143,71 @@ main {
   background: inherit;
   clip-path: polygon(0 0, 100% 0, 85% 100%);
 }
+
+/* The benches */
+
+.benches { grid-area: benches; display: grid; grid-template-columns: 1fr 1fr; gap: 8px; }
+
+.bench {
+  overflow: hidden;
+  border: 1px solid var(--edge);
+  border-radius: var(--radius);
+  background: var(--sheet);
+}
+
+.bench header { display: flex; align-items: center; justify-content: space-between; padding: 4px 6px 4px 12px; }
+.bench h2 { font-size: 1.05rem; }
+.stepper { display: flex; align-items: center; gap: 4px; color: var(--faint); font-size: 0.8rem; }
+.stepper span { margin-right: 4px; }
+
+.board { position: relative; container-type: inline-size; user-select: none; }
+.board svg { display: block; width: 100%; height: auto; }
+.board text { fill: var(--faint); font-size: 11px; text-anchor: middle; }
+.board polyline { fill: none; stroke-linecap: round; stroke-linejoin: round; }
+.board .column { fill: #f6ecd0; }
+.board .footing { fill: #efe4c8; }
+.board .forbidden { fill: rgb(177 63 43 / 0.1); }
+.board .limit { stroke: #8d4a3c; stroke-dasharray: 4 4; }
+.board .warning { fill: #8d3a2a; font-style: italic; text-anchor: end; }
+.board .rule { stroke: rgb(51 41 31 / 0.09); }
+.board .scale { text-anchor: end; }
+.board .setting { fill: var(--ink); font-size: 12px; }
+.board .setting.selected { font-weight: 700; }
+.board .rail { stroke: #2f3a44; stroke-width: 3.5; }
+.board .center { stroke: var(--truth); stroke-width: 2; }
+.board .hub { fill: var(--truth); stroke: white; stroke-width: 1.5; }
+.board .shadow { fill: rgb(200 64 46 / 0.28); stroke: #b13f2b; }
+.board .ribbon { fill: #2563b8; stroke: #2563b8; stroke-width: 2; }
+.board .ribbon text { fill: white; stroke: none; font-weight: 700; }
+.board .ribbon.low circle { fill: white; }
+.board .ribbon.low text { fill: #2563b8; }
+
+/* A handle is larger than it looks, so that a finger can find it. */
+.handle, .twin {
+  position: absolute;
+  display: grid;
+  place-items: center;
+  width: 38px;
+  height: 38px;
+  outline: none;
+  cursor: ns-resize;
+  touch-action: none;
+}
+
+.handle { translate: -50% -50%; }
+
+.handle::before, .twin::before {
+  content: "";
+  width: 15px;
+  height: 15px;
+  box-sizing: border-box;
+  border: 2px solid #4a3612;
+  border-radius: 50%;
+  background: #ffc533;
+  transition: scale 0.1s;
+}
+
+.handle:hover::before, .handle:hover .twin::before { scale: 1.25; }
+.handle:focus-visible::before { outline: 2px solid #2563b8; outline-offset: 2px; }
+.fixed, .fixed .twin { cursor: not-allowed; }
+.handle.fixed::before, .handle.fixed .twin::before { border-color: #565a57; border-radius: 2px; background: #c3c5c1; scale: 1; }

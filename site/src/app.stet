@@ -1,16 +1,46 @@
+import icons { Icon }
 import widgets/tooltips
+import ./bench/bench { Bench }
 import ./stage { Stage }
 import ./transport { Transport }
+import ./workshop
 
 view Page() {
   <div class="app light">
     <header class="masthead">
       <h1>"The Road That Rolls Uphill"</h1>
+      <Tools/>
     </header>
     <main>
       <Stage/>
       <Transport/>
+      <div class="benches">
+        <Bench dial={:gap}/>
+        <Bench dial={:height}/>
+      </div>
     </main>
     <tooltips.Tooltips/>
   </div>
+}
+
+view Tools() {
+  <div class="tools">
+    <Tool label="Undo" disabled={not workshop.can_undo} on.click={workshop.undo_change()}>
+      <Icon name={icons.undo_2}/>
+    </Tool>
+    <Tool label="Redo" disabled={not workshop.can_redo} on.click={workshop.redo_change()}>
+      <Icon name={icons.redo_2}/>
+    </Tool>
+    <Tool
+      label="Start this lane over"
+      disabled={workshop.layout == workshop.plan.start}
+      on.click={workshop.start_over()}
+    >
+      <Icon name={icons.rotate_ccw}/>
+    </Tool>
+  </div>
+}
+
+view Tool(label: Str, children: view(), ...button) {
+  <button class="ghost icon" aria-label={label} data-tip={label} ...>children()</button>
 }

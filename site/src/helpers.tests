@@ -16,3 +16,8 @@ pub fn skip(tab: BrowserTab) {
   tab.click("Skip to the end")
   wait(2500ms)
 }
+
+// The figures under one of the two drawings. `dial` is "height" or "gap".
+pub fn settings(tab: BrowserTab, dial: Str) -> Text {
+  tab.texts(css(".bench-{dial} .setting")).join(" ")
+}

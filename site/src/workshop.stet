@@ -1,9 +1,79 @@
 // The lane that's open, and how its rails are set.
-import ./rules/lanes { Lane }
+import extra/undo
+import ./rules/dials { Dial }
+import ./rules/lanes { Lane, Layout }
+import ./rules/rails { TrestleIndex }
 import ./rules/trial { Trial }
+import ./show
 
 pub var lane = Lane.orchard
 pub var layout = Lane.orchard.plan().start
+pub var selected: TrestleIndex = 3
+
+var history = undo.History<Layout>.new()
+
+// While a handle is being dragged, this is the layout from before. The whole drag is one step.
+var before_drag: Layout? = none
 
 pub live plan = @lane.plan()
 pub live trial = Trial(@plan, @layout)
+pub live is_dragging = @before_drag is not none
+pub live can_undo = @history.can_undo()
+pub live can_redo = @history.can_redo()
+
+pub fn select(index: TrestleIndex) { @selected = index }
+
+pub fn set(dial: Dial, index: TrestleIndex, cm: Int) { change(turned(dial, index, cm)) }
+
+pub fn nudge(dial: Dial, index: TrestleIndex, cm: Int) {
+  set(dial, index, dial.setting(@layout, index) + cm)
+}
+
+pub fn start_over() { change(@plan.start) }
+
+pub fn begin_drag() {
+  end_drag()
+  @before_drag = @layout
+}
+
+pub fn drag(dial: Dial, index: TrestleIndex, cm: Int) {
+  if @is_dragging { put(turned(dial, index, cm)) }
+}
+
+pub fn end_drag() {
+  before = @before_drag.take() else return
+  if before != @layout { @history.record(before) }
+}
+
+pub fn cancel_drag() { put(@before_drag.take() else return) }
+
+pub fn undo_change() {
+  end_drag()
+  if @history.undo(edit @layout) { show.reset() }
+}
+
+pub fn redo_change() {
+  end_drag()
+  if @history.redo(edit @layout) { show.reset() }
+}
+
+fn turned(dial: Dial, index: TrestleIndex, cm: Int) -> Layout {
+  var next = @layout
+  dial.set(edit next, index, cm)
+  next
+}
+
+// Makes a change that Undo can take back.
+fn change(next: Layout) {
+  begin_drag()
+  put(next)
+  end_drag()
+}
+
+// A run that's being shown belongs to the old rails, so any change ends it.
+fn put(next: Layout) {
+  admitted = @plan.admit(next)
+  if admitted == @layout { return }
+  @layout = admitted
+  show.reset()
+}

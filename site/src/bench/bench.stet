@@ -1,0 +1,188 @@
+// A drawing with a handle for each trestle, which can be dragged or moved by the arrow keys.
+import icons { Icon }
+import ../rules/dials { Dial }
+import ../rules/rails { TrestleIndex, trestle_count }
+import ../workshop
+import ./drawings { GapDrawing, HeightDrawing }
+import ./sheet
+
+// A handle that's held. `from_y` is where on the drawing it was picked up, at `setting`.
+data Grip { index: TrestleIndex, pointer: Int, setting: Int, from_y: F64 }
+
+pub view Bench(dial: Dial) {
+  var pressed: TrestleIndex? = none
+  var grip: Grip? = none
+
+  // A handle only says that it was pressed. The event goes on to the board, which can measure it.
+  fn take_hold(event: PointerEvent) {
+    index = @pressed.take() else return
+    if event.button != 0 or workshop.is_dragging { return }
+    workshop.begin_drag()
+    @grip = Grip {
+      index,
+      pointer: event.id,
+      setting: dial.setting(workshop.layout, index),
+      from_y: y_of(event),
+    }
+  }
+
+  fn follow(event: PointerEvent) {
+    held = @grip else return
+    if held.pointer != event.id { return }
+    workshop.drag(dial, held.index, held.setting + travel(dial, held.from_y, y_of(event)))
+  }
+
+  fn let_go(event: PointerEvent, is_canceled: Bool) {
+    if @grip?.pointer != event.id { return }
+    @grip = none
+    if is_canceled { workshop.cancel_drag() } else { workshop.end_drag() }
+  }
+
+  <section class="bench bench-{dial.name}" aria-label={heading(dial)}>
+    <header>
+      <h2>{heading(dial)}</h2>
+      <Stepper dial={dial}/>
+    </header>
+    <div
+      class="board"
+      on.pointerdown={take_hold(event)}
+      on.pointermove={follow(event)}
+      on.pointerup={let_go(event, false)}
+      on.pointercancel={let_go(event, true)}
+    >
+      <svg viewBox="0 0 {sheet.width} {sheet.height}" aria-hidden="true">
+        <rect
+          class="column"
+          x={sheet.trestle_x(workshop.selected) - 20.0}
+          y="0"
+          width="40"
+          height={sheet.height}
+        />
+        if dial == :height { <HeightDrawing/> } else { <GapDrawing/> }
+        <Settings dial={dial}/>
+      </svg>
+      for index in 0..trestle_count {
+        <Handle dial={dial} index={index} on.press={@pressed = index}/>
+      }
+    </div>
+  </section>
+}
+
+table heading(dial: Dial) -> Str {
+  :height => "Raise and lower"
+  :gap    => "Spread and pinch"
+}
+
+fn y_of(event: PointerEvent) -> F64 { event.y * sheet.height / event.height }
+
+// How many centimeters a drag adds. For the gap, that's away from the middle on either side.
+fn travel(dial: Dial, from_y: F64, to_y: F64) -> Int {
+  cm = match dial {
+    :height => (from_y - to_y) / sheet.units_per_height
+    :gap => ((to_y - sheet.middle).abs() - (from_y - sheet.middle).abs()) / sheet.units_per_gap
+  }
+
+  cm.round().to_int_clamped(-1000, 1000)
+}
+
+view Settings(dial: Dial) {
+  <rect
+    class="footing"
+    x="0"
+    y={2.0 * sheet.middle}
+    width={sheet.width}
+    height={sheet.height - 2.0 * sheet.middle}
+  />
+  <text class="scale" x="25" y={sheet.height - 6.0}>"cm"</text>
+  for index in 0..trestle_count {
+    <text
+      class="setting"
+      class.selected={index == workshop.selected}
+      x={sheet.trestle_x(index)}
+      y={sheet.height - 6.0}
+    >
+      "{dial.setting(workshop.layout, index)}"
+    </text>
+  }
+}
+
+view Handle(dial: Dial, index: TrestleIndex, on.press) {
+  live setting = dial.setting(workshop.layout, index)
+  live is_fixed = dial.is_fixed(workshop.plan, index)
+  live left = sheet.trestle_x(index) / sheet.width * 100.0
+  live y = if dial == :height {
+    sheet.height_y(F64(@setting))
+  } else {
+    sheet.gap_y(F64(@setting), -1.0)
+  }
+
+  <div
+    class="handle"
+    class.fixed={@is_fixed}
+    role="slider"
+    tabindex="0"
+    aria-label="{dial.title} at trestle {index + 1}"
+    aria-orientation="vertical"
+    aria-valuemin={dial.least}
+    aria-valuemax={dial.most}
+    aria-valuenow={@setting}
+    aria-valuetext="{@setting} cm"
+    aria-readonly={@is_fixed}
+    style.left="{@left}%"
+    style.top="{@y / sheet.height * 100.0}%"
+    on.focus={workshop.select(index)}
+    on.pointerdown={
+      workshop.select(index)
+      on.press()
+    }
+    on.keydown={press_key(dial, index, event)}
+  >
+    // The near rail's handle is part of the far one's, and hangs one gap below it.
+    if dial == :gap {
+      <div class="twin" style.top="{2.0 * (sheet.middle - @y) / sheet.width * 100.0}cqw"></div>
+    }
+  </div>
+}
+
+fn press_key(dial: Dial, index: TrestleIndex, event: KeyEvent) {
+  if event.ctrl or event.meta or event.alt { return }
+  step = if event.shift { 10 } else { 1 }
+  match event.key {
+    "ArrowUp" | "ArrowRight" => workshop.nudge(dial, index, step)
+    "ArrowDown" | "ArrowLeft" => workshop.nudge(dial, index, -step)
+    "Home" => workshop.set(dial, index, dial.least)
+    "End" => workshop.set(dial, index, dial.most)
+    "Escape" => workshop.cancel_drag()
+    else => return
+  }
+
+  event.prevent_default()
+}
+
+// This sets the selected trestle to the centimeter, which a finger can't.
+view Stepper(dial: Dial) {
+  live index = workshop.selected
+  live setting = dial.setting(workshop.layout, @index)
+  live is_fixed = dial.is_fixed(workshop.plan, @index)
+  live names = if dial == :height { ("Lower", "Raise") } else { ("Pinch", "Spread") }
+
+  <div class="stepper">
+    <span>"Trestle {@index + 1}{if @is_fixed { " is fixed" } else { "" }}"</span>
+    <button
+      class="small icon"
+      aria-label="{@names.0} by 1 cm"
+      disabled={@is_fixed or @setting == dial.least}
+      on.click={workshop.nudge(dial, @index, -1)}
+    >
+      <Icon name={icons.minus}/>
+    </button>
+    <button
+      class="small icon"
+      aria-label="{@names.1} by 1 cm"
+      disabled={@is_fixed or @setting == dial.most}
+      on.click={workshop.nudge(dial, @index, 1)}
+    >
+      <Icon name={icons.plus}/>
+    </button>
+  </div>
+}

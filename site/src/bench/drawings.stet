@@ -1,0 +1,99 @@
+// The two drawings that the handles sit on: the rails from the side, and from above.
+import ../rules/rails { Rails, trestle_count }
+import ../rules/roller { Roller }
+import ../rules/seat { seat_at }
+import ../rules/units { centimeters, lane_length, microns_per_cm }
+import ../show
+import ../workshop
+import ./sheet { gap_y, height_y, points, trestle_x, x_of }
+
+pub view HeightDrawing() {
+  live rails = workshop.layout.rails
+  live level = height_y(centimeters(workshop.trial.run.first().height))
+  live corners =
+    List.filled_by(trestle_count, i => (trestle_x(i), height_y(F64(@rails.trestles[i].height))))
+
+  <rect class="forbidden" x="0" y="0" width={sheet.width} height={max(@level, 0.0)}/>
+  <line class="limit" x1="0" x2={sheet.width} y1={@level} y2={@level}/>
+  <text class="warning" x={sheet.width - 6.0} y={max(@level - 5.0, 11.0)}>
+    "The center can't get above this line"
+  </text>
+  for cm in [-20, 0, 20, 40, 60] {
+    <line class="rule" x1="30" x2={sheet.width} y1={height_y(F64(cm))} y2={height_y(F64(cm))}/>
+    <text class="scale" x="25" y={height_y(F64(cm)) + 4.0}>"{cm}"</text>
+  }
+  <polyline class="rail" points={points(@corners)}/>
+  for i, stretch in center_line(@rails, workshop.layout.roller) key i {
+    <polyline class="center" points={points(stretch)}/>
+  }
+  for i, post in workshop.plan.posts key i {
+    <g
+      class="ribbon"
+      class.low={post.shortfall(workshop.trial.run.course) > 0}
+      transform="translate({x_of(F64(post.mark))} {height_y(F64(post.ribbon))})"
+    >
+      <path d="M -14 0 H 14 M 0 0 V 16"/>
+      <circle cy="23" r="7.5"/>
+      <text y="27">"{i + 1}"</text>
+    </g>
+  }
+  <circle class="hub" r="4" cx={x_of(show.pose.x * 100.0)} cy={height_y(show.pose.y * 100.0)}/>
+}
+
+// How high the center would be at each place. The line breaks where the roller would drop.
+fn center_line(rails: Rails, roller: Roller) -> List<List<(F64, F64)>> {
+  var stretches = List<List<(F64, F64)>>(), stretch = List<(F64, F64)>()
+  for mark in 0..=lane_length by 5 {
+    if seat_at(rails, roller, mark) is some(seat) {
+      stretch.push((x_of(F64(mark)), height_y(centimeters(seat.height))))
+    } else if not stretch.is_empty() {
+      stretches.push(replace(edit stretch, []))
+    }
+  }
+
+  if not stretch.is_empty() { stretches.push(stretch) }
+  stretches
+}
+
+pub view GapDrawing() {
+  live roller = workshop.layout.roller
+  live trestles = workshop.layout.rails.trestles
+  live reach = gap_y(F64(@roller.width), -1.0)
+
+  <rect class="forbidden" x="0" y="0" width={sheet.width} height={@reach}/>
+  <rect
+    class="forbidden"
+    x="0"
+    y={2.0 * sheet.middle - @reach}
+    width={sheet.width}
+    height={@reach}
+  />
+  <text class="warning" x="6" y={@reach - 5.0} style.text-anchor="start">
+    "Past {@roller.width} cm, the roller drops through"
+  </text>
+  for side in [-1.0, 1.0] key side.to_int_clamped() {
+    y = gap_y(F64(@roller.width), side)
+    <line class="limit" x1="0" x2={sheet.width} y1={y} y2={y}/>
+    <polyline
+      class="rail"
+      points={points(
+        List.filled_by(trestle_count, i => (trestle_x(i), gap_y(F64(@trestles[i].gap), side)))
+      )}
+    />
+  }
+  <polygon
+    class="shadow"
+    points={outline(@roller)}
+    transform="translate({x_of(show.pose.x * 100.0)} 0)"
+  />
+}
+
+// The roller from above, with its axle at an x of 0.
+fn outline(roller: Roller) -> Text {
+  half = List.filled_by(21, i => {
+    gap = roller.width * microns_per_cm * (i - 10) / 10
+    (x_of(centimeters(roller.radius_at(gap.abs()))) - x_of(0.0), gap_y(centimeters(gap), 1.0))
+  })
+
+  points(half + half.reversed().map(((x, y)) => (-x, y)))
+}
