@@ -211,3 +211,37 @@ main {
 .handle:focus-visible::before { outline: 2px solid #2563b8; outline-offset: 2px; }
 .fixed, .fixed .twin { cursor: not-allowed; }
 .handle.fixed::before, .handle.fixed .twin::before { border-color: #565a57; border-radius: 2px; background: #c3c5c1; scale: 1; }
+
+/* The panel */
+
+.panel { grid-area: panel; display: flex; flex-direction: column; gap: 8px; font-size: 0.875rem; line-height: 1.4; }
+
+.panel > section {
+  display: flex;
+  flex-direction: column;
+  gap: 7px;
+  padding: 10px 14px;
+  border: 1px solid var(--edge);
+  border-radius: var(--radius);
+  background: var(--sheet);
+}
+
+.panel p { margin: 0; }
+.panel h3 { display: flex; align-items: baseline; justify-content: space-between; font-size: 1.05rem; }
+.panel small, .rollers p { color: var(--faint); font: 0.8rem var(--font-sans); }
+
+.panel .rollers { flex: 1; }
+.rollers polygon { fill: #e9d5a6; stroke: #8a6a3a; stroke-linejoin: round; vector-effect: non-scaling-stroke; }
+.choices { display: grid; grid-template-columns: repeat(5, 1fr); gap: 4px; }
+.choices button { padding: 5px 3px; border: 1px solid transparent; border-radius: 8px; }
+.choices button:hover { background: var(--paper); }
+.choices svg { display: block; width: 100%; height: 32px; }
+.choices [aria-pressed="true"] { border-color: var(--primary); background: var(--paper); }
+.choices [aria-pressed="true"] polygon { fill: #d0503a; stroke: #8d2d1d; }
+
+.end-view { display: flex; flex: 1; flex-direction: column; gap: 4px; margin: 0; text-align: center; }
+.end-view svg { flex: 1 1 64px; width: 100%; height: 64px; }
+.end-view figcaption { margin: 0; color: var(--ink); font-size: 0.8rem; }
+.end-view .axle { stroke: #8a6a3a; stroke-dasharray: 7 4; }
+.end-view .post { fill: #2f3a44; }
+.end-view .radius { stroke: var(--truth); stroke-width: 3; }

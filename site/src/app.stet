@@ -1,6 +1,7 @@
 import icons { Icon }
 import widgets/tooltips
 import ./bench/bench { Bench }
+import ./panel/rollers { Rollers }
 import ./stage { Stage }
 import ./transport { Transport }
 import ./workshop
@@ -18,6 +19,7 @@ view Page() {
         <Bench dial={:gap}/>
         <Bench dial={:height}/>
       </div>
+      <aside class="panel"><Rollers/></aside>
     </main>
     <tooltips.Tooltips/>
   </div>

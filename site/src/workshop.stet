@@ -3,6 +3,7 @@ import extra/undo
 import ./rules/dials { Dial }
 import ./rules/lanes { Lane, Layout }
 import ./rules/rails { TrestleIndex }
+import ./rules/roller { Roller }
 import ./rules/trial { Trial }
 import ./show
 
@@ -29,6 +30,7 @@ pub fn nudge(dial: Dial, index: TrestleIndex, cm: Int) {
   set(dial, index, dial.setting(@layout, index) + cm)
 }
 
+pub fn choose_roller(roller: Roller) { change(Layout { ..@layout, roller }) }
 pub fn start_over() { change(@plan.start) }
 
 pub fn begin_drag() {

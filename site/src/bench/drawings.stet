@@ -2,7 +2,7 @@
 import ../rules/rails { Rails, trestle_count }
 import ../rules/roller { Roller }
 import ../rules/seat { seat_at }
-import ../rules/units { centimeters, lane_length, microns_per_cm }
+import ../rules/units { centimeters, lane_length }
 import ../show
 import ../workshop
 import ./sheet { gap_y, height_y, points, trestle_x, x_of }
@@ -90,10 +90,7 @@ pub view GapDrawing() {
 
 // The roller from above, with its axle at an x of 0.
 fn outline(roller: Roller) -> Text {
-  half = List.filled_by(21, i => {
-    gap = roller.width * microns_per_cm * (i - 10) / 10
-    (x_of(centimeters(roller.radius_at(gap.abs()))) - x_of(0.0), gap_y(centimeters(gap), 1.0))
-  })
-
-  points(half + half.reversed().map(((x, y)) => (-x, y)))
+  points(
+    roller.outline().map(((along, radius)) => (x_of(radius) - x_of(0.0), gap_y(2.0 * along, 1.0)))
+  )
 }

@@ -1,5 +1,5 @@
 // The rollers. Each is solid wood, turned on a lathe, and the same at both ends.
-import ./units { meters, microns_per_cm }
+import ./units { centimeters, meters, microns_per_cm }
 
 // The width is from tip to tip, and `waist` and `tip` are radii. All are in centimeters. The tips
 // are blunt, since a roller that sank to a true point would spin there and never arrive anywhere.
@@ -42,6 +42,16 @@ fn Roller.fullness(self, outward: Int) -> Int {
 pub proof fn wider_rails_never_meet_a_fatter_part(roller: Roller, narrow: Int, wide: Int) {
   require 0 <= narrow <= wide <= roller.width * microns_per_cm
   claim roller.radius_at(wide) <= roller.radius_at(narrow)
+}
+
+// The outline that the lathe leaves, in centimeters along the axle and away from it.
+pub fn Roller.outline(self) -> List<(F64, F64)> {
+  half = List.filled_by(21, i => {
+    gap = @width * microns_per_cm * (i - 10) / 10
+    (centimeters(gap) / 2.0, centimeters(@radius_at(gap.abs())))
+  })
+
+  half + half.reversed().map(((along, radius)) => (along, -radius))
 }
 
 // The radius of gyration in meters: how far from the axis a hoop of the same weight would have to
