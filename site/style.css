@@ -34,10 +34,32 @@ body { background: var(--paper); color: var(--ink); }
 
 .masthead { display: flex; flex-wrap: wrap; align-items: center; gap: 6px 20px; }
 .masthead h1 { margin: 0; font-size: 1.55rem; letter-spacing: 0; }
+.lanes { gap: 4px; margin: 0; padding: 2px; border: 0; box-shadow: none; }
+
+.lanes [role="tab"] {
+  justify-content: center;
+  width: 42px;
+  height: 38px;
+  padding: 0;
+  border: 1px solid var(--edge);
+  border-radius: 8px;
+  background: var(--sheet);
+  box-shadow: none;
+  color: var(--ink);
+  font: 700 1rem/1 var(--font-heading);
+}
+
+.lanes [role="tab"]::after { display: none; }
+.lanes [role="tab"] > span { display: grid; place-content: center; gap: 3px; width: 100%; height: 100%; }
+.lanes [aria-selected="true"] { border-color: var(--ink); background: var(--ink); color: var(--sheet); }
 .tools { display: flex; margin-left: auto; }
 
-main {
+main { display: grid; }
+
+.lane {
   display: grid;
+  margin: 0;
+  padding: 0;
   grid-template:
     "stage panel" minmax(340px, 1fr)
     "transport panel" auto
@@ -229,6 +251,32 @@ main {
 .panel p { margin: 0; }
 .panel h3 { display: flex; align-items: baseline; justify-content: space-between; font-size: 1.05rem; }
 .panel small, .rollers p { color: var(--faint); font: 0.8rem var(--font-sans); }
+
+.goals h2 { font-size: 1.3rem; }
+.story { min-height: 6.6rem; }
+.verdict { padding: 7px 10px; border-radius: 8px; background: #f9e3da; animation: appear 0.4s; }
+.verdict h3 { color: #8d2d1d; }
+.verdict.won { background: #e6f0d2; }
+.verdict.won h3, .verdict .link { color: var(--leaf); }
+.verdict .link { display: inline-flex; align-items: center; gap: 4px; margin-top: 3px; font-weight: 600; }
+
+.posts, .rosettes ul { display: grid; gap: 4px; margin: 0; padding: 0; list-style: none; }
+.posts li, .rosettes li { display: flex; align-items: center; gap: 8px; margin: 0; }
+.posts b { margin-left: auto; white-space: nowrap; }
+
+.disk {
+  display: grid;
+  flex: none;
+  place-items: center;
+  width: 21px;
+  height: 21px;
+  border: 1.5px solid #5a4630;
+  border-radius: 50%;
+  font: 700 0.8rem/1 var(--font-heading);
+  transition: background 0.2s;
+}
+
+.scored .disk { background: #ffc533; }
 
 .panel .rollers { flex: 1; }
 .rollers polygon { fill: #e9d5a6; stroke: #8a6a3a; stroke-linejoin: round; vector-effect: non-scaling-stroke; }

@@ -1,7 +1,10 @@
 import icons { Icon }
+import widgets/tabs
 import widgets/tooltips
 import ./bench/bench { Bench }
+import ./panel/goals { Goals }
 import ./panel/rollers { Rollers }
+import ./rules/lanes { Lane }
 import ./stage { Stage }
 import ./transport { Transport }
 import ./workshop
@@ -10,19 +13,42 @@ view Page() {
   <div class="app light">
     <header class="masthead">
       <h1>"The Road That Rolls Uphill"</h1>
+      <Lanes/>
       <Tools/>
     </header>
     <main>
-      <Stage/>
-      <Transport/>
-      <div class="benches">
-        <Bench dial={:gap}/>
-        <Bench dial={:height}/>
-      </div>
-      <aside class="panel"><Rollers/></aside>
+      <tabs.Panel id="lanes" class="lane">
+        <Stage/>
+        <Transport/>
+        <div class="benches">
+          <Bench dial={:gap}/>
+          <Bench dial={:height}/>
+        </div>
+        <aside class="panel">
+          <Goals/>
+          <Rollers/>
+        </aside>
+      </tabs.Panel>
     </main>
     <tooltips.Tooltips/>
   </div>
+}
+
+view Lanes() {
+  <tabs.Tabs
+    id="lanes"
+    class="lanes"
+    aria-label="Lanes"
+    items={Lane.all}
+    selected={workshop.lane}
+    on.select={workshop.open(value)}
+  >
+    view label(lane) {
+      <span data-tip={lane.title}>
+        "{lane.number()}" <span class="sr-only">" {lane.title}"</span>
+      </span>
+    }
+  </tabs.Tabs>
 }
 
 view Tools() {

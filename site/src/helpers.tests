@@ -21,3 +21,5 @@ pub fn skip(tab: BrowserTab) {
 pub fn settings(tab: BrowserTab, dial: Str) -> Text {
   tab.texts(css(".bench-{dial} .setting")).join(" ")
 }
+
+pub fn open_lane(tab: BrowserTab, number: Int) { tab.click(css("[role=tab]:nth-child({number})")) }

@@ -22,6 +22,15 @@ pub live is_dragging = @before_drag is not none
 pub live can_undo = @history.can_undo()
 pub live can_redo = @history.can_redo()
 
+pub fn open(next: Lane) {
+  if next == @lane { return }
+  end_drag()
+  (@lane, @layout) = (next, next.plan().start)
+  @history.clear()
+  show.reset()
+  show.look_from(:farmer)
+}
+
 pub fn select(index: TrestleIndex) { @selected = index }
 
 pub fn set(dial: Dial, index: TrestleIndex, cm: Int) { change(turned(dial, index, cm)) }

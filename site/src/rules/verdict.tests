@@ -1,0 +1,35 @@
+import ./lanes { Lane, Layout }
+
+fn as_found(lane: Lane) -> Text {
+  said = verdict(Trial(lane.plan(), lane.plan().start))
+  "{said.title}. {said.detail}"
+}
+
+test "each way of ending is explained" {
+  expect as_found(:orchard)
+    == "The farmer is baffled. The rails went up 28.0 cm. The center went down 20.2 cm."
+  expect as_found(:tramway)
+    .starts_with("It won't budge. It only starts if its center can go downhill.")
+  expect as_found(:gate).starts_with("Post 2 didn't score. The roller ran out of energy at 3.22 m.")
+  expect as_found(:postman)
+    == "Post 3 didn't score. The roller passed it before its turn, and never came back to it."
+
+  // The gap goes from 160 to 230 cm in the fourth meter, so it passes 200 at 3.571 m.
+  expect as_found(:culvert)
+    .starts_with("Into the brook. At 3.58 m the gap is more than the roller's 200 cm.")
+
+  // The rails are at 7.5 cm, and the ribbon is at 12.
+  expect as_found(:beacon)
+    == "Post 1 didn't score. The rails were 4.5 cm below its ribbon. Raise them."
+
+  // The center has sunk 7.9 cm, of which 7.4 is left as motion, on a radius of 37.5.
+  expect as_found(:mill) == "Post 1 didn't score. It needs 60 rpm, and the roller had 23 rpm."
+}
+
+test "any run on any lane has a verdict, which is good just when it wins" (
+  lane: Lane,
+  layout: Layout,
+) {
+  trial = Trial(lane.plan(), layout)
+  expect (verdict(trial).title == "The farmer is baffled") == trial.earns(:uphill)
+}
