@@ -52,6 +52,9 @@ body { background: var(--paper); color: var(--ink); }
 .lanes [role="tab"]::after { display: none; }
 .lanes [role="tab"] > span { display: grid; place-content: center; gap: 3px; width: 100%; height: 100%; }
 .lanes [aria-selected="true"] { border-color: var(--ink); background: var(--ink); color: var(--sheet); }
+.pips { display: flex; gap: 3px; }
+.pips i { width: 6px; height: 6px; border-radius: 50%; background: rgb(160 145 115 / 0.4); }
+.pips .won { background: var(--gold); }
 .tools { display: flex; margin-left: auto; }
 
 main { display: grid; }
@@ -277,6 +280,14 @@ main { display: grid; }
 }
 
 .scored .disk { background: #ffc533; }
+
+.rosettes li { color: var(--faint); }
+.rosettes b { width: 3.1em; }
+.rosettes svg { width: 21px; height: 21px; color: #b9aa8a; }
+.rosettes .won { color: var(--ink); }
+.rosettes .won svg { color: #a8321e; fill: #ffc533; animation: pin 0.6s; }
+
+@keyframes pin { 40% { scale: 1.6; rotate: -12deg; } }
 
 .panel .rollers { flex: 1; }
 .rollers polygon { fill: #e9d5a6; stroke: #8a6a3a; stroke-linejoin: round; vector-effect: non-scaling-stroke; }

@@ -4,6 +4,7 @@ import widgets/tooltips
 import ./bench/bench { Bench }
 import ./panel/goals { Goals }
 import ./panel/rollers { Rollers }
+import ./panel/rosettes { Pips, Rosettes }
 import ./rules/lanes { Lane }
 import ./stage { Stage }
 import ./transport { Transport }
@@ -26,6 +27,7 @@ view Page() {
         </div>
         <aside class="panel">
           <Goals/>
+          <Rosettes/>
           <Rollers/>
         </aside>
       </tabs.Panel>
@@ -46,6 +48,7 @@ view Lanes() {
     view label(lane) {
       <span data-tip={lane.title}>
         "{lane.number()}" <span class="sr-only">" {lane.title}"</span>
+        <Pips lane={lane}/>
       </span>
     }
   </tabs.Tabs>

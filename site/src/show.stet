@@ -1,6 +1,7 @@
 // Plays the run back.
 import ./rules/pose { pose_at }
 import ./rules/reel { Reel, Viewpoint }
+import ./saved
 import ./workshop
 
 pub const fast_pace = 3
@@ -17,9 +18,22 @@ pub fn roll_or_pause() {
 
 pub fn reset() { @reel.reset() }
 pub fn look_from(viewpoint: Viewpoint) { @reel.look_from(viewpoint) }
-pub fn seek(seconds: F64) { @reel.seek(seconds, @length) }
-pub fn skip_to_end() { @reel.skip_to_end(@length) }
 pub fn toggle_pace() { @is_fast = not @is_fast }
+
+pub fn seek(seconds: F64) {
+  @reel.seek(seconds, @length)
+  judge()
+}
+
+pub fn skip_to_end() {
+  @reel.skip_to_end(@length)
+  judge()
+}
+
+// Rosettes wait for the end of the run, so that they don't give it away.
+fn judge() {
+  if @reel.cue is :wondering(_) | :ended { saved.award(workshop.lane, workshop.trial) }
+}
 
 task play {
   run while @reel.is_playing() or @reel.is_swinging()
@@ -33,5 +47,6 @@ task play {
     elapsed = (now - last_frame).clamp(0.0, 250.0) / 1000.0
     @reel.advance(elapsed, if @is_fast { F64(fast_pace) } else { 1.0 }, @length)
     last_frame = now
+    judge()
   }
 }

@@ -5,10 +5,11 @@ import ./rules/lanes { Lane, Layout }
 import ./rules/rails { TrestleIndex }
 import ./rules/roller { Roller }
 import ./rules/trial { Trial }
+import ./saved
 import ./show
 
-pub var lane = Lane.orchard
-pub var layout = Lane.orchard.plan().start
+pub var lane = saved.notebook.open
+pub var layout = saved.notebook.layout(saved.notebook.open)
 pub var selected: TrestleIndex = 3
 
 var history = undo.History<Layout>.new()
@@ -25,7 +26,8 @@ pub live can_redo = @history.can_redo()
 pub fn open(next: Lane) {
   if next == @lane { return }
   end_drag()
-  (@lane, @layout) = (next, next.plan().start)
+  (@lane, @layout) = (next, saved.notebook.layout(next))
+  saved.keep_open(next)
   @history.clear()
   show.reset()
   show.look_from(:farmer)
@@ -53,19 +55,26 @@ pub fn drag(dial: Dial, index: TrestleIndex, cm: Int) {
 
 pub fn end_drag() {
   before = @before_drag.take() else return
-  if before != @layout { @history.record(before) }
+  if before == @layout { return }
+  @history.record(before)
+  saved.keep_layout(@lane, @layout)
 }
 
 pub fn cancel_drag() { put(@before_drag.take() else return) }
 
 pub fn undo_change() {
   end_drag()
-  if @history.undo(edit @layout) { show.reset() }
+  if @history.undo(edit @layout) { retrace() }
 }
 
 pub fn redo_change() {
   end_drag()
-  if @history.redo(edit @layout) { show.reset() }
+  if @history.redo(edit @layout) { retrace() }
+}
+
+fn retrace() {
+  saved.keep_layout(@lane, @layout)
+  show.reset()
 }
 
 fn turned(dial: Dial, index: TrestleIndex, cm: Int) -> Layout {

@@ -1,0 +1,41 @@
+// What's kept between visits: each lane's rails and rosettes.
+import json { Json }
+import ./lanes { Lane, Layout }
+import ./trial { Rosette }
+
+pub data Entry { layout: Layout? = none, rosettes: List<Rosette> = [] }
+
+pub data Notebook { open: Lane = :orchard, entries: Map<Lane, Entry> = Map() }
+pub Notebook is Json
+
+// Saved rails may have been edited by hand, so they go through the lane's rules again.
+pub fn Notebook.layout(self, lane: Lane) -> Layout {
+  plan = lane.plan()
+  plan.admit(@entries.get(lane)?.layout else plan.start)
+}
+
+pub fn Notebook.keep(edit self, lane: Lane, layout: Layout) {
+  @entries.get_or_insert(lane, Entry {}).layout = layout
+}
+
+pub fn Notebook.has_won(self, lane: Lane, rosette: Rosette) -> Bool {
+  (@entries.get(lane) else return false).rosettes.has(rosette)
+}
+
+pub fn Notebook.award(edit self, lane: Lane, rosette: Rosette) {
+  claim every other: Lane {
+    every kind: Rosette {
+      @has_won(other, kind) == (old @has_won(other, kind) or (other == lane and kind == rosette))
+    }
+  }
+
+  if not @has_won(lane, rosette) {
+    @entries.get_or_insert(lane, Entry {}).rosettes.push(rosette)
+  }
+}
+
+pub fn Notebook.count_on(self, lane: Lane) -> Int {
+  Rosette.all.count(rosette => @has_won(lane, rosette))
+}
+
+pub fn Notebook.total(self) -> Int { Lane.all.sum(lane => @count_on(lane)) }

@@ -1,0 +1,20 @@
+// Keeps the notebook in the browser.
+import storage
+import ./rules/lanes { Lane, Layout }
+import ./rules/notebook { Notebook }
+import ./rules/trial { Rosette, Trial }
+
+live slot = storage.slot("uphill-notebook", Notebook {})
+
+pub live notebook = @slot.value
+
+pub fn keep_open(lane: Lane) { @slot.change(it => it.open = lane) }
+pub fn keep_layout(lane: Lane, layout: Layout) { @slot.change(it => it.keep(lane, layout)) }
+
+pub fn award(lane: Lane, trial: Trial) {
+  for rosette in Rosette.all {
+    if trial.earns(rosette) and not @notebook.has_won(lane, rosette) {
+      @slot.change(it => it.award(lane, rosette))
+    }
+  }
+}

@@ -1,0 +1,69 @@
+import test_tabs { css, wait }
+import ./helpers { open_lane, open_page, settings, skip, text_of }
+
+with test_tabs
+
+test "a rosette is won at the end of the run, once, and is kept" {
+  tab = open_page()
+  tab.type("Time in the run", "990")
+  expect text_of(tab, ".rosettes .won b") == ""
+  tab.click("Carry on")
+  wait(1s)
+  expect text_of(tab, ".rosettes .won b") == "Uphill"
+  skip(tab)
+  tab.reload()
+  expect text_of(tab, ".rosettes small") == "1 of 24 in all" and tab.count(css(".pips .won")) == 1
+  open_lane(tab, 2)
+  skip(tab)
+  expect text_of(tab, ".rosettes .won b") == ""
+    and text_of(tab, ".rosettes small") == "1 of 24 in all"
+}
+
+test "climbing 40 cm wins Lofty, and a worse run doesn't take it away" {
+  tab = open_page()
+  tab.press_in("Height at trestle 8", "shift+up")
+  tab.press("up")
+  skip(tab)
+  expect text_of(tab, ".rosettes .won b") == "Uphill"
+  tab.press_in("Height at trestle 8", "up")
+  skip(tab)
+  expect text_of(tab, ".rosettes .won b") == "Uphill | Lofty"
+  tab.click("Honest log")
+  skip(tab)
+  expect text_of(tab, ".rosettes .won b") == "Uphill | Lofty"
+}
+
+test "each lane keeps its own rails and roller, and the page opens where it was left" {
+  tab = open_page()
+  tab.press_in("Gap at trestle 2", "shift+up")
+  tab.press("up")
+  tab.click("Undo")
+  open_lane(tab, 2)
+  tab.click("Lemon")
+  tab.reload()
+  expect text_of(tab, ".goals h2") == "The Old Tramway"
+    and text_of(tab, ".rollers h3").starts_with("Lemon")
+  open_lane(tab, 1)
+  expect settings(tab, "gap") == "10 46 62 88 114 140 166 192"
+  expect text_of(tab, ".rollers h3").starts_with("Double cone")
+}
+
+test "two tabs that play at once both keep what they win and set" {
+  (first, second) = (open_page(), open_page())
+  open_lane(second, 2)
+  first.type("Time in the run", "950")
+  first.click("Carry on")
+  second.press_in("Gap at trestle 2", "up")
+  first.show()
+  wait(2s)
+  second.reload()
+  expect text_of(second, ".rosettes small") == "1 of 24 in all"
+  expect settings(second, "gap") == "40 41 40 40 40 40 40 40"
+}
+
+test "the page still opens if what was saved is damaged" {
+  tab = open_page()
+  tab.store(:local, "uphill-notebook", `{"open":"nowhere"`)
+  tab.reload()
+  expect text_of(tab, ".goals h2") == "Orchard Lane"
+}
