@@ -1,16 +1,20 @@
 import icons { Icon }
 import widgets/tabs
+import widgets/toasts
 import widgets/tooltips
 import ./bench/bench { Bench }
 import ./panel/goals { Goals }
 import ./panel/rollers { Rollers }
 import ./panel/rosettes { Pips, Rosettes }
 import ./rules/lanes { Lane }
+import ./sharing
 import ./stage { Stage }
 import ./transport { Transport }
 import ./workshop
 
 view Page() {
+  task arrive { sharing.follow_link() }
+
   <div class="app light">
     <header class="masthead">
       <h1>"The Road That Rolls Uphill"</h1>
@@ -32,6 +36,7 @@ view Page() {
         </aside>
       </tabs.Panel>
     </main>
+    <toasts.ToastList/>
     <tooltips.Tooltips/>
   </div>
 }
@@ -68,6 +73,9 @@ view Tools() {
       on.click={workshop.start_over()}
     >
       <Icon name={icons.rotate_ccw}/>
+    </Tool>
+    <Tool label="Copy a link to these rails" on.click={sharing.copy_link()}>
+      <Icon name={icons.link}/>
     </Tool>
   </div>
 }

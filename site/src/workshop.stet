@@ -33,6 +33,13 @@ pub fn open(next: Lane) {
   show.look_from(:farmer)
 }
 
+// Sets up someone else's rails. They aren't saved over your own until you change them.
+pub fn borrow(next: Lane, borrowed: Layout) {
+  open(next)
+  if borrowed != @layout { @history.record(@layout) }
+  put(borrowed)
+}
+
 pub fn select(index: TrestleIndex) { @selected = index }
 
 pub fn set(dial: Dial, index: TrestleIndex, cm: Int) { change(turned(dial, index, cm)) }

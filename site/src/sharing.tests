@@ -1,0 +1,39 @@
+import test_tabs { open_tab }
+import ./helpers { open_lane, open_page, settings, text_of }
+
+with test_tabs
+
+const shared = "/?rails=tramway.top.0_10.-5_20.12_30.18_40.24_50.30_60.36_70.42_80"
+
+test "a friend who follows a copied link gets the same lane, rails and roller" {
+  tab = open_page()
+  open_lane(tab, 3)
+  tab.click("Spindle")
+  tab.press_in("Height at trestle 2", "home")
+  tab.click("Copy a link to these rails")
+  (_, some(query)) = (tab.copied() else "").cut('?') else panic("no link was copied")
+
+  friend = open_tab("/?{query}", browser: "friend")
+  expect text_of(friend, ".goals h2") == "Kissing Gate"
+    and text_of(friend, ".rollers h3").starts_with("Spindle")
+  expect settings(friend, "height") == "0 -30 14 18 22 26 31 36" and friend.address() == "/"
+}
+
+test "a link doesn't cost you your own rails" {
+  tab = open_page()
+  open_lane(tab, 2)
+  tab.press_in("Gap at trestle 2", "up")
+  tab.visit(shared)
+  expect settings(tab, "gap") == "10 20 30 40 50 60 70 80"
+  tab.reload()
+  expect settings(tab, "gap") == "40 41 40 40 40 40 40 40"
+  tab.visit(shared)
+  tab.click("Undo")
+  expect settings(tab, "gap") == "40 41 40 40 40 40 40 40"
+}
+
+test "a damaged link says so" {
+  tab = open_page("/?rails=tramway.top.0_10")
+  expect tab.is_visible("That link's rails couldn't be read.")
+    and text_of(tab, ".goals h2") == "Orchard Lane"
+}
