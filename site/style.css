@@ -304,3 +304,10 @@ main { display: grid; }
 .end-view .axle { stroke: #8a6a3a; stroke-dasharray: 7 4; }
 .end-view .post { fill: #2f3a44; }
 .end-view .radius { stroke: var(--truth); stroke-width: 3; }
+
+/* The help */
+
+.help { width: min(36rem, 100vw - 2rem); max-width: none; background: var(--sheet); }
+.help h2 { margin-bottom: 1rem; font-size: 1.5rem; outline: none; }
+.help h3 { margin: 0.9rem 0 0.3rem; font-size: 1.1rem; }
+.help ul { padding-left: 1.2rem; }

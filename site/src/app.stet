@@ -3,6 +3,8 @@ import widgets/tabs
 import widgets/toasts
 import widgets/tooltips
 import ./bench/bench { Bench }
+import ./help { Help }
+import ./keys
 import ./panel/goals { Goals }
 import ./panel/rollers { Rollers }
 import ./panel/rosettes { Pips, Rosettes }
@@ -15,7 +17,7 @@ import ./workshop
 view Page() {
   task arrive { sharing.follow_link() }
 
-  <div class="app light">
+  <div class="app light" on.keydown={keys.press(event)}>
     <header class="masthead">
       <h1>"The Road That Rolls Uphill"</h1>
       <Lanes/>
@@ -36,6 +38,7 @@ view Page() {
         </aside>
       </tabs.Panel>
     </main>
+    <Help/>
     <toasts.ToastList/>
     <tooltips.Tooltips/>
   </div>
@@ -77,6 +80,7 @@ view Tools() {
     <Tool label="Copy a link to these rails" on.click={sharing.copy_link()}>
       <Icon name={icons.link}/>
     </Tool>
+    <Tool label="How it works" on.click={help.open()}><Icon name={icons.circle_question_mark}/></Tool>
   </div>
 }
 

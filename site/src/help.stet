@@ -1,0 +1,41 @@
+// The explanation of the trick, and of the game.
+import widgets/dialog
+import widgets/shortcuts
+import ./keys
+
+var is_open = false
+
+pub fn open() { @is_open = true }
+
+pub view Help() {
+  if @is_open {
+    <dialog.Dialog class="help" aria-label="How it works" on.close={@is_open = false}>
+      <h2 tabindex="-1" autofocus>"How can it roll uphill?"</h2>
+      <p>
+        "It doesn't. As the rails spread, the roller rests on thinner parts of itself, and sinks "
+        "between them. If it sinks faster than the rails rise, its center is going downhill."
+      </p>
+      <h3>"Setting the rails"</h3>
+      <ul>
+        <li>
+          "Drag the yellow handles, or use the arrow keys, with Shift for 10 cm. Gray ones are fixed."
+        </li>
+        <li>
+          <b>"Narrow gaps raise the roller."</b>
+          " Keep the center's pink line under the dashed one, with a little to spare for friction."
+        </li>
+        <li>
+          <b>"Wide gaps trade travel for spin."</b>
+          " A gap that's wider than the roller drops it in the brook."
+        </li>
+        <li>
+          <b>"Posts score once, and only in order."</b>
+          " The roller has to pass on rails that are at least as high as the post's blue ribbon."
+        </li>
+      </ul>
+      <h3>"Keys"</h3>
+      <shortcuts.Sheet commands={keys.commands}/>
+      <footer><button class="primary" on.click={@is_open = false}>"Back to the lane"</button></footer>
+    </dialog.Dialog>
+  }
+}
