@@ -9,6 +9,7 @@ import ./panel/goals { Goals }
 import ./panel/rollers { Rollers }
 import ./panel/rosettes { Pips, Rosettes }
 import ./rules/lanes { Lane }
+import ./saved
 import ./sharing
 import ./stage { Stage }
 import ./transport { Transport }
@@ -63,6 +64,8 @@ view Lanes() {
 }
 
 view Tools() {
+  live is_muted = saved.notebook.is_muted
+
   <div class="tools">
     <Tool label="Undo" disabled={not workshop.can_undo} on.click={workshop.undo_change()}>
       <Icon name={icons.undo_2}/>
@@ -80,7 +83,15 @@ view Tools() {
     <Tool label="Copy a link to these rails" on.click={sharing.copy_link()}>
       <Icon name={icons.link}/>
     </Tool>
-    <Tool label="How it works" on.click={help.open()}><Icon name={icons.circle_question_mark}/></Tool>
+    <Tool
+      label={if @is_muted { "Turn the sound on" } else { "Turn the sound off" }}
+      on.click={saved.keep_muted(not @is_muted)}
+    >
+      <Icon name={if @is_muted { icons.volume_x } else { icons.volume_2 }}/>
+    </Tool>
+    <Tool label="How it works" on.click={help.open()}>
+      <Icon name={icons.circle_question_mark}/>
+    </Tool>
   </div>
 }
 

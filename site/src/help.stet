@@ -35,7 +35,9 @@ pub view Help() {
       </ul>
       <h3>"Keys"</h3>
       <shortcuts.Sheet commands={keys.commands}/>
-      <footer><button class="primary" on.click={@is_open = false}>"Back to the lane"</button></footer>
+      <footer>
+        <button class="primary" on.click={@is_open = false}>"Back to the lane"</button>
+      </footer>
     </dialog.Dialog>
   }
 }

@@ -67,3 +67,10 @@ test "the page still opens if what was saved is damaged" {
   tab.reload()
   expect text_of(tab, ".goals h2") == "Orchard Lane"
 }
+
+test "the sound stays off once it's turned off" {
+  tab = open_page()
+  tab.click("Turn the sound off")
+  tab.reload()
+  expect tab.is_visible("Turn the sound on")
+}

@@ -1,7 +1,9 @@
 // Plays the run back.
+import ./rules/noises { noises }
 import ./rules/pose { pose_at }
 import ./rules/reel { Reel, Viewpoint }
 import ./saved
+import ./sound
 import ./workshop
 
 pub const fast_pace = 3
@@ -13,6 +15,7 @@ pub live length = workshop.trial.run.seconds()
 pub live pose = pose_at(workshop.trial.run, @reel.seconds)
 
 pub fn roll_or_pause() {
+  sound.wake()
   if @reel.is_under_way() { @reel.is_paused = not @reel.is_paused } else { @reel.start() }
 }
 
@@ -44,9 +47,14 @@ task play {
     if Window.matches_media("(prefers-reduced-motion: reduce)") { @reel.finish_swing() }
 
     // A hidden tab gets no frames, so a long gap counts as a short one.
-    elapsed = (now - last_frame).clamp(0.0, 250.0) / 1000.0
-    @reel.advance(elapsed, if @is_fast { F64(fast_pace) } else { 1.0 }, @length)
+    advance((now - last_frame).clamp(0.0, 250.0) / 1000.0)
     last_frame = now
-    judge()
   }
+}
+
+fn advance(elapsed: F64) {
+  before = @reel.seconds
+  @reel.advance(elapsed, if @is_fast { F64(fast_pace) } else { 1.0 }, @length)
+  for noise in noises(workshop.trial, before, @reel.seconds) { sound.play(noise) }
+  judge()
 }

@@ -5,7 +5,12 @@ import ./trial { Rosette }
 
 pub data Entry { layout: Layout? = none, rosettes: List<Rosette> = [] }
 
-pub data Notebook { open: Lane = :orchard, entries: Map<Lane, Entry> = Map() }
+pub data Notebook {
+  open: Lane = :orchard,
+  entries: Map<Lane, Entry> = Map(),
+  is_muted: Bool = false,
+}
+
 pub Notebook is Json
 
 // Saved rails may have been edited by hand, so they go through the lane's rules again.
