@@ -311,3 +311,62 @@ main { display: grid; }
 .help h2 { margin-bottom: 1rem; font-size: 1.5rem; outline: none; }
 .help h3 { margin: 0.9rem 0 0.3rem; font-size: 1.1rem; }
 .help ul { padding-left: 1.2rem; }
+
+/* Smaller screens */
+
+@media (max-width: 1020px) {
+  .app { padding: 8px; }
+  .lanes { flex: 1 0 100%; order: 1; }
+  .lanes [role="tab"] { flex: 1; width: auto; min-width: 0; }
+
+  .lane {
+    grid-template:
+      "stage stage" auto
+      "transport transport" auto
+      "benches benches" auto
+      "goals rollers" auto
+      "rosettes rollers" auto / minmax(0, 1fr) minmax(0, 1fr);
+    align-content: start;
+    gap: 8px;
+  }
+
+  .stage { height: clamp(290px, min(56vw, 72dvh), 480px); }
+  .stage canvas { scroll-margin: 8px; }
+  .transport { position: sticky; top: 0; z-index: 1; padding: 4px 0; background: var(--paper); }
+  .panel { display: contents; }
+  .goals { grid-area: goals; }
+  .rosettes { grid-area: rosettes; }
+  .rollers { grid-area: rollers; }
+  .end-view svg { flex-basis: 110px; }
+}
+
+@media (max-width: 640px) {
+  .masthead { gap: 4px; }
+  .masthead h1 { flex: 1 0 100%; font-size: 1.4rem; text-align: center; }
+  .tools { flex: 1; justify-content: space-around; }
+  .lane { grid-template: "stage" "transport" "goals" "benches" "rollers" "rosettes" / minmax(0, 1fr); }
+  .benches { grid-template-columns: minmax(0, 1fr); }
+  .transport { flex-wrap: wrap; gap: 4px 8px; }
+  .transport input { order: 1; flex-basis: 45%; }
+  .transport .clock, .transport > .ghost { order: 1; }
+  .transport .segmented { margin-left: auto; }
+  .roll { min-width: 8.4rem; }
+  .story { min-height: 5.2rem; }
+  .board text { font-size: 13px; }
+  .board .setting { font-size: 14px; }
+}
+
+@container (max-width: 640px) {
+  .remark { bottom: 8px; left: calc(var(--size) * 205); max-width: 70%; }
+  .remark::after { inset: 3px calc(100% - 1px) auto auto; clip-path: polygon(0 0, 100% 30%, 100% 100%); }
+  .legend { font-size: 0.75rem; }
+  .gauges { padding: 5px 8px; font-size: 0.78rem; line-height: 1.25; }
+  .gauges dl { grid-template-columns: 6.6fr 8.8fr 7.2fr 5.6fr 4.4fr; }
+  .gauges dt, .energy li { font-size: 0.68rem; }
+  .energy .bar { height: 7px; }
+}
+
+@media (prefers-reduced-motion: reduce) {
+  .legend, .remark, .verdict, .rosettes .won svg { animation: none; }
+  .gauges { transition: none; }
+}

@@ -17,6 +17,9 @@ pub live pose = pose_at(workshop.trial.run, @reel.seconds)
 pub fn roll_or_pause() {
   sound.wake()
   if @reel.is_under_way() { @reel.is_paused = not @reel.is_paused } else { @reel.start() }
+
+  // On a small screen, the picture is out of sight while the rails are being set.
+  if @reel.is_playing() { Window.scroll_into_view("scene") }
 }
 
 pub fn reset() { @reel.reset() }

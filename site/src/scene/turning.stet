@@ -30,11 +30,8 @@ pub fn paint_band(brush: Brush, roller: Roller, pose: Pose, band: Int) {
     normal = Place { x: middle.cos() * taper.cos(), y: middle.sin() * taper.cos(), z: taper.sin() }
     if not brush.camera.faces(on_ring(pose, far, middle), normal) { continue }
 
-    corners = [(far, from), (far, to), (near, to), (near, from)]
-    brush.face(
-      corners.map(((ring, bearing)) => afloat(brush, on_ring(pose, ring, bearing))),
-      paintwork(facet, normal.dot(sunlight)),
-    )
+    corners = [(far, from), (far, to), (near, to), (near, from)].map(((ring, at)) => on_ring(pose, ring, at))
+    paint_above_water(brush, corners, paintwork(facet, normal.dot(sunlight)))
   }
 
   if band == band_count - 1 { paint_tip(brush, pose, near) }
@@ -58,8 +55,10 @@ fn on_ring(pose: Pose, ring: Ring, bearing: F64) -> Place {
 }
 
 // What's under the water is hidden from the farmer, and shows from the side.
-fn afloat(brush: Brush, place: Place) -> Place {
-  Place { ..place, y: max(place.y, water - brush.camera.swing) }
+fn paint_above_water(brush: Brush, corners: [Place], color: Str) {
+  surface = water - brush.camera.swing
+  if corners.all(corner => corner.y < surface) { return }
+  brush.face(corners.map(corner => Place { ..corner, y: max(corner.y, surface) }), color)
 }
 
 fn paintwork(facet: Int, light: F64) -> Text {
