@@ -25,7 +25,7 @@ body { background: var(--paper); color: var(--ink); }
   grid-template-rows: auto 1fr;
   gap: 10px;
   max-width: 1680px;
-  min-height: 100dvh;
+  min-height: min(100dvh, 75vw, 1200px);
   margin: 0 auto;
   padding: 10px 16px 14px;
   background: none;
@@ -64,7 +64,7 @@ main { display: grid; }
   margin: 0;
   padding: 0;
   grid-template:
-    "stage panel" minmax(340px, 1fr)
+    "stage panel" minmax(280px, 1fr)
     "transport panel" auto
     "benches panel" auto / minmax(0, 1fr) 320px;
   gap: 8px 12px;
@@ -200,9 +200,11 @@ main { display: grid; }
 .board .setting.selected { font-weight: 700; }
 .board .rail { stroke: #2f3a44; stroke-width: 3.5; }
 .board .center { stroke: var(--truth); stroke-width: 2; }
+.board .center-label { fill: var(--truth); font-weight: 600; text-anchor: start; }
 .board .hub { fill: var(--truth); stroke: white; stroke-width: 1.5; }
 .board .shadow { fill: rgb(200 64 46 / 0.28); stroke: #b13f2b; }
 .board .ribbon { fill: #2563b8; stroke: #2563b8; stroke-width: 2; }
+.board .ribbon .stem { stroke-width: 1; }
 .board .ribbon text { fill: white; stroke: none; font-weight: 700; }
 .board .ribbon.low circle { fill: white; }
 .board .ribbon.low text { fill: #2563b8; }

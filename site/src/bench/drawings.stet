@@ -1,4 +1,5 @@
 // The two drawings that the handles sit on: the rails from the side, and from above.
+import ../rules/posts { Post }
 import ../rules/rails { Rails, trestle_count }
 import ../rules/roller { Roller }
 import ../rules/seat { seat_at }
@@ -15,29 +16,30 @@ pub view HeightDrawing() {
 
   <rect class="forbidden" x="0" y="0" width={sheet.width} height={max(@level, 0.0)}/>
   <line class="limit" x1="0" x2={sheet.width} y1={@level} y2={@level}/>
-  <text class="warning" x={sheet.width - 6.0} y={max(@level - 5.0, 11.0)}>
-    "The center can't get above this line"
-  </text>
+  <text class="warning" x={sheet.width - 6.0} y="13">"Higher than the center can get"</text>
   for cm in [-20, 0, 20, 40, 60] {
     <line class="rule" x1="30" x2={sheet.width} y1={height_y(F64(cm))} y2={height_y(F64(cm))}/>
     <text class="scale" x="25" y={height_y(F64(cm)) + 4.0}>"{cm}"</text>
   }
+  for i, post in workshop.plan.posts key i { <Ribbon number={i + 1} post={post}/> }
   <polyline class="rail" points={points(@corners)}/>
   for i, stretch in center_line(@rails, workshop.layout.roller) key i {
     <polyline class="center" points={points(stretch)}/>
   }
-  for i, post in workshop.plan.posts key i {
-    <g
-      class="ribbon"
-      class.low={post.shortfall(workshop.trial.run.course) > 0}
-      transform="translate({x_of(F64(post.mark))} {height_y(F64(post.ribbon))})"
-    >
-      <path d="M -14 0 H 14 M 0 0 V 16"/>
-      <circle cy="23" r="7.5"/>
-      <text y="27">"{i + 1}"</text>
-    </g>
-  }
+  <text class="center-label" x={x_of(0.0)} y={max(@level - 8.0, 13.0)}>"Center"</text>
   <circle class="hub" r="4" cx={x_of(show.pose.x * 100.0)} cy={height_y(show.pose.y * 100.0)}/>
+}
+
+// The bar is at the height that the post asks for. Its number is hollow until the rails reach that.
+view Ribbon(number: Int, post: Post) {
+  live is_low = post.shortfall(workshop.trial.run.course) > 0
+
+  <g class="ribbon" class.low={@is_low} transform="translate({x_of(F64(post.mark))} 0)">
+    <path d="M -16 {height_y(F64(post.ribbon))} h 32"/>
+    <path class="stem" d="M 0 {height_y(F64(post.ribbon))} V 176"/>
+    <circle cy="176" r="7.5"/>
+    <text y="180">"{number}"</text>
+  </g>
 }
 
 // How high the center would be at each place. The line breaks where the roller would drop.
