@@ -74,3 +74,11 @@ test "the sound stays off once it's turned off" {
   tab.reload()
   expect tab.is_visible("Turn the sound on")
 }
+
+test "the game goes on when nothing can be saved" {
+  tab = open_page()
+  tab.set_storage_full(true)
+  tab.press_in("Gap at trestle 2", "up")
+  skip(tab)
+  expect settings(tab, "gap").starts_with("10 37 ") and text_of(tab, ".rosettes .won b") == "Uphill"
+}

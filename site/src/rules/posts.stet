@@ -12,8 +12,9 @@ pub type Demand = nothing | spin(Int) | speed(Int)
 pub data Post { mark: Mark, ribbon: Height, demand: Demand = :nothing }
 
 pub fn Post.is_met(self, course: Course, now: Instant) -> Bool {
-  claim if result { now.mark == @mark and now.seat is not none }
-  claim if result { course.rails.height_at(now.mark) >= @ribbon * microns_per_cm }
+  spec is_high_enough = course.rails.height_at(now.mark) >= @ribbon * microns_per_cm
+  spec is_there = now.mark == @mark and now.seat is not none and is_high_enough
+  claim if @demand == :nothing { result == is_there } else { is_there or not result }
 
   @is_passed(now) and @shortfall(course) == 0 and @demand.is_met(course, now)
 }

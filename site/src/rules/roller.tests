@@ -20,3 +20,9 @@ test "the radius of gyration agrees with the textbook" {
   squared = 0.3 * (0.6.powi(5) - 0.07.powi(5)) / (0.6.powi(3) - 0.07.powi(3))
   expect Roller.cone.gyration().is_near(squared.sqrt(), 1e-4)
 }
+
+test "every radius of gyration is in the range that the proof about speed and spin covers" (
+  roller: Roller,
+) {
+  expect 0.1 <= roller.gyration() <= 1.0
+}

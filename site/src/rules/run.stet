@@ -7,13 +7,12 @@ import ./units { Mark, lane_length, microns_per_cm }
 
 // Other files can't make or change a Run, so every run that's shown keeps these claims.
 pub type Run { pub readonly course: Course, pub readonly instants: List<Instant> }
-  claim @instants.size > 0
+  claim @instants.size > 0 and @instants[0].mark == 0 and @instants[0].motion == 0
   claim every now in @instants { @course.places(now) }
   claim every i in 1..@instants.size { follows(@instants[i - 1], @instants[i]) }
 
 pub fn Run.new(rails: Rails, roller: Roller) -> Run {
   claim result.course.rails == rails and result.course.roller == roller
-  claim result.first().mark == 0 and result.first().motion == 0
   claim if result.last().seat is none { result.course.is_afloat(result.last()) }
 
   course = Course(rails, roller)
@@ -73,14 +72,14 @@ pub fn Run.ending(self) -> Ending {
 pub proof fn center_never_climbs(run: Run, index: Int) {
   require 0 <= index < run.instants.size
   claim run.instants[index].energy() <= run.first().energy()
-  claim if run.first().motion == 0 { run.instants[index].height <= run.first().height }
+  claim run.instants[index].height <= run.first().height
 
   if index > 0 { center_never_climbs(run, index - 1) }
 }
 
 // No run gets past a place where the rails are too far apart.
 pub proof fn never_crosses_a_hole(run: Run, hole: Mark, index: Int) {
-  require 0 <= index < run.instants.size, run.first().mark == 0
+  require 0 <= index < run.instants.size
   require run.course.rails.gap_at(hole) > run.course.roller.width * microns_per_cm
   claim run.instants[index].mark <= hole
 

@@ -30,7 +30,9 @@ pub fn paint_band(brush: Brush, roller: Roller, pose: Pose, band: Int) {
     normal = Place { x: middle.cos() * taper.cos(), y: middle.sin() * taper.cos(), z: taper.sin() }
     if not brush.camera.faces(on_ring(pose, far, middle), normal) { continue }
 
-    corners = [(far, from), (far, to), (near, to), (near, from)].map(((ring, at)) => on_ring(pose, ring, at))
+    corners = [(far, from), (far, to), (near, to), (near, from)].map(
+      ((ring, at)) => on_ring(pose, ring, at)
+    )
     paint_above_water(brush, corners, paintwork(facet, normal.dot(sunlight)))
   }
 
