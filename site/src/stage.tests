@@ -64,3 +64,18 @@ test "the farmer scoffs, is baffled, and is left behind for the side view" {
   tab.click("Side view")
   expect text_of(tab, ".remark") == ""
 }
+
+// These figures are for 4.7 m, from integrating the equation of motion in steps of 0.01 mm.
+test "in the middle of a run, the gauges and the roller agree with a separate model" {
+  tab = open_page()
+  tab.click("Side view")
+  tab.type("Time in the run", "700")
+  wait(2500ms)
+  expect text_of(tab, ".gauges dd") == "up 18.8 cm | down 13.6 cm | 25.0 cm | 94 cm/s | 36 rpm"
+  expect text_of(tab, ".energy li") == "Height 33% | Travel 23% | Spin 39% | Lost 5%"
+
+  // The center is 43.8 cm up, so the top of the waist is at 103.8. Its paint is red or cream, and
+  // what's behind it is green or blue.
+  (inside, outside) = (color_at(tab, 4.7, 1.0), color_at(tab, 4.7, 1.08))
+  expect inside.r > inside.g and outside.r < outside.g
+}

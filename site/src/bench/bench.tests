@@ -124,3 +124,11 @@ test "a ribbon is hollow while the rails are below it" {
   tab.press_in("Height at trestle 5", "down")
   expect text_of(tab, ".ribbon.low") == "2"
 }
+
+test "the rails are drawn through their trestles" {
+  tab = open_page()
+  expect tab.attribute(css(".bench-height .rail"), "points")
+    == "44,132 98,126 152,120 206,114 260,108 314,102 368,96 422,90"
+  expect tab.attribute(css(".bench-gap .rail:nth-of-type(2)"), "points")
+    == "44,97 98,104.8 152,112.6 206,120.4 260,128.2 314,136 368,143.8 422,151.6"
+}

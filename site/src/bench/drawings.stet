@@ -15,7 +15,7 @@ pub view HeightDrawing() {
     List.filled_by(trestle_count, i => (trestle_x(i), height_y(F64(@rails.trestles[i].height))))
 
   <rect class="forbidden" x="0" y="0" width={sheet.width} height={max(@level, 0.0)}/>
-  <line class="limit" x1="0" x2={sheet.width} y1={@level} y2={@level}/>
+  <line class="limit" x1="30" x2={sheet.width} y1={@level} y2={@level}/>
   <text class="warning" x={sheet.width - 6.0} y="13">"Higher than the center can get"</text>
   for cm in [-20, 0, 20, 40, 60] {
     <line class="rule" x1="30" x2={sheet.width} y1={height_y(F64(cm))} y2={height_y(F64(cm))}/>
