@@ -79,3 +79,16 @@ test "in the middle of a run, the gauges and the roller agree with a separate mo
   (inside, outside) = (color_at(tab, 4.7, 1.0), color_at(tab, 4.7, 1.08))
   expect inside.r > inside.g and outside.r < outside.g
 }
+
+// After 22 cm it has turned 22°, which brings the red gore from above its axle to in front of it.
+test "the roller turns the way that it rolls, on rails that are drawn at their true height" {
+  tab = open_page()
+  tab.click("Side view")
+  wait(2500ms)
+  cream = color_at(tab, 0.39, 0.49)
+  tab.type("Time in the run", "170")
+  wait(500ms)
+  red = color_at(tab, 0.61, 0.484)
+  expect cream.r - cream.g < 50 and red.r - red.g > 70
+  expect color_at(tab, 5.55, 0.192) == TestColor { r: 47, g: 58, b: 68, a: 255 }
+}
