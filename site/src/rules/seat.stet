@@ -24,6 +24,7 @@ pub fn seat_at(rails: Rails, roller: Roller, mark: Mark) -> Seat? {
 
   var best = try resting_on(rails, roller, mark, mark)
   for point in max(mark - roller.waist, 0)..=min(mark + roller.waist, lane_length) {
+    // The best seat so far rests on one point, and clears all those that have been tried.
     invariant best.mark == mark and touches(rails, roller, best)
     invariant every done in 0..point { not cuts_into(rails, roller, mark, best.height, done) }
 
