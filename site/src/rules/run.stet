@@ -37,6 +37,11 @@ pub fn Run.furthest(self) -> Instant {
 
 // The first instant at which it's on the highest rails that it reaches.
 pub fn Run.summit(self) -> Instant {
+  claim any now in @instants { identical(now, result) }
+  claim every now in @instants {
+    now.seat is none or @course.rails.height_at(now.mark) <= @course.rails.height_at(result.mark)
+  }
+
   rails = @course.rails
   var summit = @first()
   for now in @instants {
@@ -59,6 +64,7 @@ pub fn Run.descent(self, now: Instant) -> Int { @first().height - now.height }
 pub type Ending = arrived | dropped | stuck | fell_short
 
 pub fn Run.ending(self) -> Ending {
+  claim (result == :dropped) == any now in @instants { now.seat is none }
   claim (result == :dropped)
     == (@course.rails.gap_at(@last().mark) > @course.roller.width * microns_per_cm)
 

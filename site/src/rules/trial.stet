@@ -24,6 +24,7 @@ pub fn Trial.score_by(self, seconds: F64) -> Size {
 }
 
 pub fn Trial.earns(self, rosette: Rosette) -> Bool {
+  claim result == @deserves(rosette)
   claim if result {
     @scores.size == @plan.posts.size and @run.ending() != :dropped
   }
@@ -34,4 +35,19 @@ pub fn Trial.earns(self, rosette: Rosette) -> Bool {
     :brisk => @score_by(F64(@plan.brisk_seconds)) == @scores.size
     :lofty => @run.climb(@run.summit()) >= @plan.lofty_cm * microns_per_cm
   }
+}
+
+// The terms of each rosette, as the player is told them.
+pub spec fn Trial.deserves(self, rosette: Rosette) -> Bool {
+  rails = @run.course.rails
+  is_dry = every now in @run.instants { now.seat is not none }
+  meets_terms = match rosette {
+    :uphill => true
+    :brisk => every at in @scores { @run.instants[at].seconds <= F64(@plan.brisk_seconds) }
+    :lofty => any now in @run.instants {
+      rails.height_at(now.mark) - rails.height_at(0) >= @plan.lofty_cm * 10_000
+    }
+  }
+
+  @scores.size == @plan.posts.size and is_dry and meets_terms
 }

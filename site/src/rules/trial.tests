@@ -1,5 +1,5 @@
 import ./lanes { Lane }
-import ./rails { Rails }
+import ./rails { Gap, Height, Rails }
 import ./roller { Roller }
 
 fn brisk_answer(lane: Lane) -> Layout {
@@ -69,6 +69,30 @@ test "only the first lane works as it's found, and that leaves two rosettes to w
 test "a brisk run needn't be lofty, nor a lofty one brisk" {
   expect earned(Trial(Lane.orchard.plan(), brisk_answer(:orchard))) == [:uphill, :brisk]
   expect earned(Trial(Lane.orchard.plan(), lofty_answer(:orchard))) == [:uphill, :lofty]
+}
+
+fn on_orchard(heights: [Height; 8], gaps: [Gap; 8]) -> Trial {
+  Trial(Lane.orchard.plan(), Layout { rails: Rails(heights, gaps) })
+}
+
+test "Brisk is lost by a fiftieth of a second, and is timed at the last post" {
+  heights: [Height; 8] = [0, 4, 8, 12, 16, 20, 24, 28]
+  late = on_orchard(heights, [10, 42, 80, 100, 114, 140, 166, 192])
+  expect 9.0 < (late.seconds_at(2) else 0.0) < 9.02 and earned(late) == [:uphill]
+
+  in_time = on_orchard(heights, [10, 43, 80, 100, 114, 140, 166, 192])
+  expect 8.9 < (in_time.seconds_at(2) else 0.0) < 9.0 < in_time.run.seconds()
+  expect earned(in_time) == [:uphill, :brisk]
+}
+
+// The last meter of rail rises from 24 cm, and the roller turns back before the end of it.
+test "Lofty is won by just the height that it asks for, where the roller gets to" {
+  exact = on_orchard([0, 4, 8, 12, 16, 20, 24, 44], [10, 36, 62, 88, 114, 140, 166, 172])
+  expect exact.run.furthest().mark == 680 and earned(exact) == [:uphill, :lofty]
+
+  // This climbs 24 + 0.88 × 18 = 39.84 cm.
+  short = on_orchard([0, 4, 8, 12, 16, 20, 24, 42], [10, 36, 62, 88, 114, 140, 166, 170])
+  expect short.run.furthest().mark == 688 and earned(short) == [:uphill]
 }
 
 test "a roller that scores every post and then drops through wins nothing" {
