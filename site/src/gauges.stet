@@ -10,7 +10,7 @@ pub view Gauges() {
 
   <div class="gauges" class.shown={show.reel.viewpoint == :side}>
     <dl>
-      <div><dt>"Rails"</dt><dd>{readings.rise_text(@run.climb(@now))}</dd></div>
+      <div><dt>"Rails"</dt><dd>{readings.climb_text(@run, @now)}</dd></div>
       <div class="true"><dt>"Center"</dt><dd>{readings.rise_text(-@run.descent(@now))}</dd></div>
       <div><dt>"Rolling radius"</dt><dd>{@radius}</dd></div>
       <div><dt>"Speed"</dt><dd>{readings.speed_text(@now)}</dd></div>

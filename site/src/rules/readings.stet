@@ -30,6 +30,9 @@ pub fn rise_text(microns: Int) -> Text {
   "{if microns > 0 { "up" } else { "down" }} {length_text(microns.abs())}"
 }
 
+// A climb is rounded down, so that one that misses Lofty never looks as if it met it.
+pub fn climb_text(run: Run, now: Instant) -> Text { rise_text(run.climb(now) / 1000 * 1000) }
+
 pub fn speed_text(now: Instant) -> Text { "{(now.speed() * 100.0).floor()} cm/s" }
 
 pub fn spin_text(run: Run, now: Instant) -> Text {

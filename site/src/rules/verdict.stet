@@ -1,7 +1,7 @@
 // What's said about a run once it's over: how it went, and what to try next.
 import ./instant { Instant }
 import ./posts { Demand, Post }
-import ./readings { length_text, rise_text }
+import ./readings { climb_text, length_text, rise_text }
 import ./trial { Trial }
 
 pub data Verdict { title: Text, detail: Text }
@@ -24,7 +24,7 @@ pub fn demand_text(demand: Demand) -> Text {
 
 fn success(trial: Trial) -> Verdict {
   summit = trial.run.summit()
-  rails = rise_text(trial.run.climb(summit))
+  rails = climb_text(trial.run, summit)
   center = rise_text(-trial.run.descent(summit))
   Verdict {
     title: "The farmer is baffled",

@@ -1,4 +1,5 @@
 import ./lanes { Lane, Layout }
+import ./rails { Rails }
 
 fn as_found(lane: Lane) -> Text {
   said = verdict(Trial(lane.plan(), lane.plan().start))
@@ -24,6 +25,14 @@ test "each way of ending is explained" {
 
   // The center has sunk 7.9 cm, of which 7.4 is left as motion, on a radius of 37.5.
   expect as_found(:mill) == "Post 1 didn't score. It needs 60 rpm, and the roller had 23 rpm."
+}
+
+// It turns back at 6.84 m, where the rails are 24 + 0.84 × 19 = 39.96 cm up.
+test "a climb that just misses Lofty isn't called high enough" {
+  rails = Rails([0, 4, 8, 12, 16, 20, 24, 43], [10, 36, 62, 88, 114, 140, 166, 171])
+  trial = Trial(Lane.orchard.plan(), Layout { rails })
+  expect trial.plan.lofty_cm == 40 and not trial.earns(:lofty)
+  expect verdict(trial).detail.starts_with("The rails went up 39.9 cm.")
 }
 
 test "any run on any lane has a verdict, which is good just when it wins" (
