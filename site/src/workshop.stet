@@ -23,6 +23,10 @@ pub live is_dragging = @before_drag is not none
 pub live can_undo = @history.can_undo()
 pub live can_redo = @history.can_redo()
 
+// The run that's shown and judged is on the very rails and roller that the drawings show.
+tested claim @trial.run.course.rails == @layout.rails and @trial.run.course.roller == @layout.roller
+tested claim @trial.plan == @lane.plan()
+
 pub fn open(next: Lane) {
   if next == @lane { return }
   end_drag()

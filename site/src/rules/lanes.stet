@@ -56,6 +56,11 @@ pub fn Plan.admit(self, layout: Layout) -> Layout {
   admitted
 }
 
+// Rails that keep a lane's rules are left just as they were set.
+pub proof fn admits_what_it_has_admitted(plan: Plan, layout: Layout) {
+  claim plan.admit(plan.admit(layout)) == plan.admit(layout)
+}
+
 pub fn Lane.plan(self) -> Plan {
   match self {
     :orchard => orchard()

@@ -15,11 +15,19 @@ pub Notebook is Json
 
 // Saved rails may have been edited by hand, so they go through the lane's rules again.
 pub fn Notebook.layout(self, lane: Lane) -> Layout {
+  claim result == lane.plan().admit(result)
+
   plan = lane.plan()
   plan.admit(@entries.get(lane)?.layout else plan.start)
 }
 
 pub fn Notebook.keep(edit self, lane: Lane, layout: Layout) {
+  claim @layout(lane) == lane.plan().admit(layout)
+  claim every other: Lane { other == lane or @layout(other) == old @layout(other) }
+  claim every other: Lane {
+    every kind: Rosette { @has_won(other, kind) == old @has_won(other, kind) }
+  }
+
   @entries.get_or_insert(lane, Entry {}).layout = layout
 }
 
@@ -33,6 +41,8 @@ pub fn Notebook.award(edit self, lane: Lane, rosette: Rosette) {
       @has_won(other, kind) == (old @has_won(other, kind) or (other == lane and kind == rosette))
     }
   }
+
+  claim every other: Lane { @layout(other) == old @layout(other) }
 
   if not @has_won(lane, rosette) {
     @entries.get_or_insert(lane, Entry {}).rosettes.push(rosette)

@@ -10,6 +10,10 @@ pub type Trial { pub readonly plan: Plan, pub readonly run: Run, pub readonly sc
   claim @scores == posts.scores(@plan.posts, @run)
 
 pub fn Trial.new(plan: Plan, layout: Layout) -> Trial {
+  claim result.plan == plan
+  claim result.run.course.roller == layout.roller
+  claim result.run.course.rails == plan.admit(layout).rails
+
   admitted = plan.admit(layout)
   run = Run(admitted.rails, admitted.roller)
   Trial { plan, scores: posts.scores(plan.posts, run), run }
