@@ -2,7 +2,7 @@
 import storage
 import ./rules/lanes { Lane, Layout }
 import ./rules/notebook { Notebook }
-import ./rules/trial { Rosette, Trial }
+import ./rules/trial { Trial }
 
 live slot = storage.slot("uphill-notebook", Notebook {})
 
@@ -14,9 +14,5 @@ pub fn keep_layout(lane: Lane, layout: Layout) { @slot.change(it => it.keep(lane
 pub fn keep_muted(is_muted: Bool) { @slot.change(it => it.is_muted = is_muted) }
 
 pub fn award(lane: Lane, trial: Trial) {
-  for rosette in Rosette.all {
-    if trial.earns(rosette) and not @notebook.has_won(lane, rosette) {
-      @slot.change(it => it.award(lane, rosette))
-    }
-  }
+  if @notebook.is_owed(lane, trial) { @slot.change(it => it.award(lane, trial)) }
 }

@@ -1,7 +1,7 @@
 // What's kept between visits: each lane's rails and rosettes.
 import json { Json }
 import ./lanes { Lane, Layout }
-import ./trial { Rosette }
+import ./trial { Rosette, Trial }
 
 pub data Entry { layout: Layout? = none, rosettes: List<Rosette> = [] }
 
@@ -35,7 +35,38 @@ pub fn Notebook.has_won(self, lane: Lane, rosette: Rosette) -> Bool {
   (@entries.get(lane) else return false).rosettes.has(rosette)
 }
 
-pub fn Notebook.award(edit self, lane: Lane, rosette: Rosette) {
+// Whether the trial earns a rosette that this lane hasn't got yet.
+pub fn Notebook.is_owed(self, lane: Lane, trial: Trial) -> Bool {
+  claim result == any kind: Rosette { trial.earns(kind) and not @has_won(lane, kind) }
+
+  Rosette.all.any(rosette => trial.earns(rosette) and not @has_won(lane, rosette))
+}
+
+// The lane gets every rosette that the trial earns, and nothing else changes.
+pub fn Notebook.award(edit self, lane: Lane, trial: Trial) {
+  require trial.plan == lane.plan()
+  claim every other: Lane {
+    every kind: Rosette {
+      @has_won(other, kind) == (old @has_won(other, kind) or (other == lane and trial.earns(kind)))
+    }
+  }
+
+  claim every other: Lane { @layout(other) == old @layout(other) }
+
+  for at, rosette in Rosette.all {
+    invariant every other: Lane { @layout(other) == old @layout(other) }
+    invariant every other: Lane {
+      every kind: Rosette {
+        @has_won(other, kind)
+          == (old @has_won(other, kind) or (other == lane and Int(kind) < at and trial.earns(kind)))
+      }
+    }
+
+    if trial.earns(rosette) { @pin(lane, rosette) }
+  }
+}
+
+fn Notebook.pin(edit self, lane: Lane, rosette: Rosette) {
   claim every other: Lane {
     every kind: Rosette {
       @has_won(other, kind) == (old @has_won(other, kind) or (other == lane and kind == rosette))
