@@ -45,6 +45,31 @@ pub proof fn rails_rest_on_their_trestles(rails: Rails, index: TrestleIndex) {
   claim rails.gap_at(index * trestle_spacing) == rails.trestles[index].gap * microns_per_cm
 }
 
+// The rails run straight: a part of the way to the next trestle, they've made that part of the
+// change.
+pub proof fn rails_run_straight(rails: Rails, index: TrestleIndex, cm: Int) {
+  require index < 7, 0 <= cm <= 100
+
+  spec (from, to) = (rails.trestles[index], rails.trestles[index + 1])
+  claim rails.height_at(index * 100 + cm)
+    == from.height * 10_000 + (to.height - from.height) * cm * 100
+  claim rails.gap_at(index * 100 + cm) == from.gap * 10_000 + (to.gap - from.gap) * cm * 100
+}
+
+// These rails are as high as the others, and at least `cm` closer together at every trestle.
+pub spec fn Rails.is_pinched_from(self, other: Rails, cm: Int) -> Bool {
+  every i in 0..trestle_count {
+    @trestles[i].height == other.trestles[i].height
+      and @trestles[i].gap + cm <= other.trestles[i].gap
+  }
+}
+
+pub proof fn a_pinch_holds_between_trestles(narrow: Rails, wide: Rails, cm: Size, mark: Mark) {
+  require narrow.is_pinched_from(wide, cm)
+  claim narrow.height_at(mark) == wide.height_at(mark)
+  claim narrow.gap_at(mark) + cm * microns_per_cm <= wide.gap_at(mark)
+}
+
 // The trestle that begins the length of rail at this mark.
 fn span_of(mark: Mark) -> Int { min(mark / trestle_spacing, trestle_count - 2) }
 

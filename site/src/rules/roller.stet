@@ -44,6 +44,27 @@ pub proof fn wider_rails_never_meet_a_fatter_part(roller: Roller, narrow: Int, w
   claim roller.radius_at(wide) <= roller.radius_at(narrow)
 }
 
+// Only the log is as fat all the way along.
+pub proof fn a_centimeter_wider_meets_a_thinner_part(roller: Roller, narrow: Int, wide: Int) {
+  require roller != :log,
+    100_000 <= narrow,
+    narrow + 10_000 <= wide <= roller.width * microns_per_cm
+  claim roller.radius_at(wide) < roller.radius_at(narrow)
+
+  (near, far) = (narrow * 100 / roller.width, wide * 100 / roller.width)
+  prove 38_000 <= near and near + 3_800 <= far <= whole by { cases roller }
+  profiles_fall_away(roller, near, far)
+  prove roller.radius_at(wide) < roller.radius_at(narrow) by { cases roller }
+}
+
+proof fn profiles_fall_away(roller: Roller, near: Int, far: Int) {
+  require 38_000 <= near, near + 3_800 <= far <= whole
+  claim roller.fullness(far) + 100 <= roller.fullness(near)
+
+  prove far * far >= near * near + 200 * whole
+  prove (whole - far) * (whole - far) <= (whole - near) * (whole - near)
+}
+
 // The outline that the lathe leaves, in centimeters along the axle and away from it.
 pub fn Roller.outline(self) -> List<(F64, F64)> {
   half = List.filled_by(21, i => {

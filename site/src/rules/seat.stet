@@ -1,8 +1,10 @@
 // Where a roller sits on the rails. Seen from the side, each point of a rail can meet just one
 // circle of the roller: the one that's as far out as the rail is. The roller rests on whichever
 // point holds its axle highest, and that's seldom the one straight below.
-import ./rails { Rails }
-import ./roller { Roller }
+import ./rails { Rails, a_pinch_holds_between_trestles }
+import ./roller {
+  Roller, a_centimeter_wider_meets_a_thinner_part, wider_rails_never_meet_a_fatter_part,
+}
 import ./units { Mark, lane_length, microns_per_cm }
 
 // With its axle over `mark`, the roller touches the rails at `contact`. `height` is the axle's, and
@@ -33,6 +35,53 @@ pub fn seat_at(rails: Rails, roller: Roller, mark: Mark) -> Seat? {
   }
 
   best
+}
+
+// Pinching the rails, at any trestles, never lowers the roller or drops it. Pinching them all along
+// raises any roller but the log.
+pub proof fn narrow_gaps_raise_it(
+  narrow: Rails,
+  wide: Rails,
+  roller: Roller,
+  mark: Mark,
+  cm: Size,
+) {
+  require narrow.is_pinched_from(wide, cm)
+  claim if seat_at(wide, roller, mark) is some(low) {
+    seat_at(narrow, roller, mark) is some(high)
+      and high.height >= low.height
+      and (cm == 0 or roller == :log or high.height > low.height)
+  }
+
+  low = seat_at(wide, roller, mark) else return
+  a_pinch_holds_between_trestles(narrow, wide, cm, mark)
+  a_pinch_holds_between_trestles(narrow, wide, cm, low.contact)
+  high = seat_at(narrow, roller, mark) else return
+  (near, far) = (narrow.gap_at(low.contact), wide.gap_at(low.contact))
+  wider_rails_never_meet_a_fatter_part(roller, near, far)
+  if cm > 0 and roller != :log { a_centimeter_wider_meets_a_thinner_part(roller, near, far) }
+
+  // The point that held it on the wide rails would cut into it, were it any lower.
+  prove not cuts_into(narrow, roller, mark, high.height, low.contact)
+  across = (low.contact - mark) * microns_per_cm
+  rail = wide.height_at(low.contact)
+  a_fatter_circle_sits_higher(
+    across,
+    low.height - rail,
+    low.radius,
+    high.height + 1 - rail,
+    roller.radius_at(near),
+  )
+}
+
+// A point is inside one circle if it's `up` below the center, and outside a circle that's at least
+// as big if it's `clear` below.
+proof fn a_fatter_circle_sits_higher(across: Int, up: Int, radius: Int, clear: Int, fatter: Int) {
+  require 0 <= up, 0 <= radius <= fatter, across * across + up * up <= radius * radius
+  claim -fatter <= across <= fatter
+  claim if clear > 0 and across * across + clear * clear > fatter * fatter {
+    clear > up and (fatter == radius or clear > up + 1)
+  }
 }
 
 // How the roller would sit if the rails had no point but this one, or none if it's out of reach.
