@@ -1,8 +1,9 @@
 // How the roller gets from one instant to the next. It moves a centimeter at a time, however long
 // that takes, so there's no gap or post that it can jump over.
 import ./instant { Instant, Leg, Share }
+import ./laws { follows, places }
 import ./rails { Rails }
-import ./roller { Roller }
+import ./roller { Gyration, Roller }
 import ./seat { Seat, seat_at }
 import ./units { Mark, lane_length, meters, microns_per_cm }
 
@@ -21,30 +22,22 @@ const least_motion = 10
 
 const seconds_to_stop = 0.3
 
-pub data Course { rails: Rails, roller: Roller, gyration: F64 }
+pub type Course {
+  pub readonly rails: Rails,
+  pub readonly roller: Roller,
+  pub readonly gyration: Gyration,
+}
+  claim @gyration == @roller.gyration()
 
 pub fn Course.new(rails: Rails, roller: Roller) -> Course {
+  claim result.rails == rails and result.roller == roller
+
   Course { rails, roller, gyration: roller.gyration() }
-}
-
-// The roller is at the height that the rails give it, or else they're too far apart to hold it.
-pub spec fn Course.places(self, now: Instant) -> Bool {
-  now.seat == seat_at(@rails, @roller, now.mark)
-    and now.motion >= 0
-    and (if now.seat is some(seat) { now.height == seat.height } else { true })
-}
-
-// What's true of every step. The energy doesn't rise, no centimeter is skipped, and a roller that
-// has dropped through only goes down.
-pub spec fn follows(before: Instant, after: Instant) -> Bool {
-  after.energy() <= before.energy()
-    and before.mark - 1 <= after.mark <= before.mark + 1
-    and (before.seat is not none or (after.mark == before.mark and after.height < before.height))
 }
 
 // The roller at rest at the foot of the lane.
 pub fn Course.release(self) -> Instant {
-  claim @places(result) and result.mark == 0 and result.motion == 0
+  claim places(self, result) and result.mark == 0 and result.motion == 0
 
   seat = seat_at(@rails, @roller, 0)
   height = seat?.height else (@rails.height_at(0) + @roller.tip * microns_per_cm)
@@ -53,8 +46,8 @@ pub fn Course.release(self) -> Instant {
 
 // Returns none when the run is over.
 pub fn Course.after(self, now: Instant) -> Instant? {
-  proved require @places(now)
-  claim if result is some(next) { @places(next) and follows(now, next) }
+  proved require places(self, now)
+  claim if result is some(next) { places(self, next) and follows(now, next) }
   claim if now.seat is none { (result is none) == @is_afloat(now) }
 
   seat = now.seat else return if @is_afloat(now) { none } else { @fall(now) }

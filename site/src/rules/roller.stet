@@ -75,9 +75,17 @@ pub fn Roller.outline(self) -> List<(F64, F64)> {
   half + half.reversed().map(((along, radius)) => (along, -radius))
 }
 
-// The radius of gyration in meters: how far from the axis a hoop of the same weight would have to
-// be, to be as hard to spin. The roller is summed as a stack of thin disks.
-pub fn Roller.gyration(self) -> F64 {
+// A radius of gyration in meters: how far from the axis a hoop of the same weight would have to be,
+// to be as hard to spin. The proofs about speed and spin cover this range.
+pub type Gyration = F64 where 0.1 <= it <= 1.0
+
+// These are worked out by the build, which fails if one is out of range.
+const gyrations: List<Gyration> = Roller.all.map(roller => Gyration(roller.sum_disks()))
+
+pub fn Roller.gyration(self) -> Gyration { gyrations[Int(self)] }
+
+// Finds the radius of gyration from a stack of thin disks.
+fn Roller.sum_disks(self) -> F64 {
   disks = 100
   var mass = 0.0, inertia = 0.0
   for disk in 0..disks {

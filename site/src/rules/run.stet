@@ -1,14 +1,17 @@
 // A whole run, which is worked out at once and then played back.
-import ./instant { Instant }
-import ./motion { Course, follows }
+import ./instant { Instant, gravity, speed_and_spin_hold_the_motion }
+import ./laws { follows, places }
+import ./motion { Course }
 import ./rails { Rails }
-import ./roller { Roller }
-import ./units { Mark, lane_length, microns_per_cm }
+import ./roller {
+  Roller, a_centimeter_wider_meets_a_thinner_part, wider_rails_never_meet_a_fatter_part,
+}
+import ./units { Mark, lane_length, meters, microns_per_cm }
 
 // Other files can't make or change a Run, so every run that's shown keeps these claims.
 pub type Run { pub readonly course: Course, pub readonly instants: List<Instant> }
   claim @instants.size > 0 and @instants[0].mark == 0 and @instants[0].motion == 0
-  claim every now in @instants { @course.places(now) }
+  claim every now in @instants { places(@course, now) }
   claim every i in 1..@instants.size { follows(@instants[i - 1], @instants[i]) }
 
 pub fn Run.new(rails: Rails, roller: Roller) -> Run {
@@ -90,4 +93,49 @@ pub proof fn never_crosses_a_hole(run: Run, hole: Mark, index: Int) {
   claim run.instants[index].mark <= hole
 
   if index > 0 { never_crosses_a_hole(run, hole, index - 1) }
+}
+
+// The speed and spin that are shown have the energy that's counted, and go with the rolling radius
+// of that instant's own seat, to within a hundredth of a millimeter a second.
+pub proof fn rolls_without_slipping(run: Run, index: Int) {
+  require 0 <= index < run.instants.size
+
+  spec now = run.instants[index]
+  spec gyration = run.course.roller.gyration()
+  spec (speed, spin) = (now.speed(), now.spin(gyration))
+  spec rim = spin * gyration
+  claim ((speed * speed + rim * rim) / (2.0 * gravity) - meters(now.motion)).abs() <= 1e-9
+  claim if now.seat is some(seat) { (speed - spin * meters(seat.radius)).abs() <= 1e-5 }
+
+  speed_and_spin_hold_the_motion(now, gyration)
+  if now.seat is some(seat) { laws.that_share_never_slips(now, seat.radius, gyration) }
+}
+
+// Take two instants at which one roller is moving, in the same run or in two. Where it touches
+// wider rails, no less of its motion is spin. If they're a centimeter wider, more is, but for the
+// log.
+pub proof fn wide_gaps_trade_travel_for_spin(
+  one: Course,
+  narrow: Instant,
+  other: Course,
+  wide: Instant,
+) {
+  require one.roller == other.roller, places(one, narrow), places(other, wide)
+  require narrow.motion > 0, wide.motion > 0
+  claim if narrow.seat is some(fat) and wide.seat is some(thin) {
+    wider = other.rails.gap_at(thin.contact) - one.rails.gap_at(fat.contact)
+    (wider < 0 or wide.spin_share >= narrow.spin_share)
+      and (wider < 10_000 or one.roller == :log or wide.spin_share > narrow.spin_share)
+  }
+
+  (some(fat), some(thin)) = (narrow.seat, wide.seat) else return
+  (near, far) = (one.rails.gap_at(fat.contact), other.rails.gap_at(thin.contact))
+  if near <= far { wider_rails_never_meet_a_fatter_part(one.roller, near, far) }
+  if near + 10_000 <= far and one.roller != :log {
+    a_centimeter_wider_meets_a_thinner_part(one.roller, near, far)
+  }
+
+  if thin.radius < fat.radius {
+    laws.a_thinner_part_spins_more(thin.radius, fat.radius, one.gyration)
+  }
 }
