@@ -74,7 +74,7 @@ table direction(leg: Leg) -> Int? {
 
 // The roller gains as motion what it loses in height, less what's rubbed or knocked out of it.
 fn Course.roll(self, now: Instant, from: Seat, to: Seat) -> Instant? {
-  distance = 0.01.hypot(meters(to.height - from.height))
+  distance = (0.01.powi(2) + meters(to.height - from.height).powi(2)).sqrt()
   turn = distance / meters((from.radius + to.radius) / 2)
   loss = resistance * turn + F64(now.motion) * (1.0 / F64(drag) + jolt(from, to, @gyration))
   motion = now.energy() - to.height - loss.ceil().to_int_clamped(low: 0)
@@ -97,8 +97,9 @@ fn rolling_spin_share(radius: Int, gyration: F64) -> Share {
 // about the new point, which costs next to nothing on a smooth stretch, and a lot in a sharp dip.
 fn jolt(from: Seat, to: Seat, gyration: F64) -> F64 {
   (old_radius, new_radius) = (meters(from.radius), meters(to.radius))
+  ((old_ahead, old_below), (new_ahead, new_below)) = (from.spoke(), to.spoke())
   inertia = gyration.powi(2)
-  carried = max(inertia + old_radius * new_radius * (from.lean() - to.lean()).cos(), 0.0)
+  carried = max(inertia + old_ahead * new_ahead + old_below * new_below, 0.0)
   1.0 - carried.powi(2) / ((inertia + old_radius.powi(2)) * (inertia + new_radius.powi(2)))
 }
 

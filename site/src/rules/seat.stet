@@ -5,15 +5,16 @@ import ./rails { Rails, a_pinch_holds_between_trestles }
 import ./roller {
   Roller, a_centimeter_wider_meets_a_thinner_part, wider_rails_never_meet_a_fatter_part,
 }
-import ./units { Mark, lane_length, microns_per_cm }
+import ./units { Mark, lane_length, meters, microns_per_cm, microns_per_meter }
 
 // With its axle over `mark`, the roller touches the rails at `contact`. `height` is the axle's, and
 // `radius` is that of the circles it rolls on. Both are in micrometers.
 pub data Seat { mark: Mark, contact: Mark, height: Int, radius: Int }
 
-// The angle from straight down to the point of contact, in radians. It's positive if that's ahead.
-pub fn Seat.lean(self) -> F64 {
-  (F64((@contact - @mark) * microns_per_cm) / F64(@radius)).asin()
+// How far the point of contact is ahead of the axle, and how far below it, in meters.
+pub fn Seat.spoke(self) -> (F64, F64) {
+  ahead = (@contact - @mark) * microns_per_cm
+  (meters(ahead), F64(@radius * @radius - ahead * ahead).sqrt() / F64(microns_per_meter))
 }
 
 // Returns none where the roller drops through.
