@@ -1,9 +1,9 @@
 // What every run has to obey. Nothing here runs: motion.stet is proved to keep these laws. They
 // give their own figures and formulas, so that a slip there can't change them too.
-import ./instant { Instant }
+import ./instant { Instant, Leg }
 import ./motion { Course }
 import ./roller { Gyration }
-import ./seat { seat_at }
+import ./seat { Seat, seat_at }
 import ./units { meters }
 
 // The roller is at the height that the rails give it, and rolls on its seat's radius. Or else
@@ -21,14 +21,111 @@ pub spec fn places(course: Course, now: Instant) -> Bool {
     and now.motion >= 0
     and now.height >= -1_100_000
     and now.energy() <= 1_600_000
+    and now.seconds >= 0.0
+    and not now.angle.is_nan()
 }
 
 // What's true of every step. The energy doesn't rise, no centimeter is skipped, and a roller that
 // has dropped through only goes down.
 pub spec fn follows(before: Instant, after: Instant) -> Bool {
   after.energy() <= before.energy()
+    and after.seconds >= before.seconds
     and before.mark - 1 <= after.mark <= before.mark + 1
     and (before.seat is not none or (after.mark == before.mark and after.height < before.height))
+}
+
+// Which step comes next, and what it does.
+pub spec fn leads(course: Course, before: Instant, after: Instant) -> Bool {
+  from = before.seat else return falls(before, after)
+  if is_held(course, before) { return stops(before, after) }
+
+  after.mark == mark_ahead(before)
+    and after.leg == before.leg
+    and (if after.seat is some(to) {
+      rolls(course, before, from, to, after)
+    } else {
+      slips(before, after)
+    })
+}
+
+// A run goes on until the roller is in the brook, or is at rest and held there.
+pub spec fn is_over(course: Course, now: Instant) -> Bool {
+  is_afloat = now.height <= (-105 + course.roller.waist / 2) * 10_000
+  if now.seat is none { is_afloat } else { now.motion == 0 and is_held(course, now) }
+}
+
+// The roller is chocked, or at an end of the lane, or the next centimeter would leave it less than
+// 10 micrometers of motion.
+pub spec fn is_held(course: Course, now: Instant) -> Bool {
+  from = now.seat else return false
+  if now.leg == :over or not 0 <= mark_ahead(now) <= 700 { return true }
+  to = seat_at(course.rails, course.roller, mark_ahead(now)) else return false
+  now.energy() - to.height - toll(now.motion, from, to, course.gyration) < 10
+}
+
+spec fn mark_ahead(now: Instant) -> Int {
+  if now.leg == :outward { now.mark + 1 } else { now.mark - 1 }
+}
+
+// It pays the toll and no more, and turns forward as it goes out and backward as it comes home.
+pub spec fn rolls(course: Course, before: Instant, from: Seat, to: Seat, after: Instant) -> Bool {
+  after.energy() == before.energy() - toll(before.motion, from, to, course.gyration)
+    and after.motion >= 10
+    and after.angle == before.angle + turn(from, to) * F64(to.mark - from.mark)
+    and (if after.mark > before.mark {
+      after.angle >= before.angle
+    } else {
+      after.angle <= before.angle
+    })
+}
+
+// It loses all of its travel, and keeps just the spin that it had, to a micrometer.
+pub spec fn slips(before: Instant, after: Instant) -> Bool {
+  after.height == before.height
+    and after.spin_share == 1.0
+    and (spin_energy(after) - spin_energy(before)).abs() <= 1.001
+    and after.angle >= before.angle
+}
+
+// The centimeter that it falls becomes travel, and none of it spin.
+pub spec fn falls(before: Instant, after: Instant) -> Bool {
+  after.height == before.height - 10_000
+    and after.energy() == before.energy()
+    and (spin_energy(after) - spin_energy(before)).abs() <= 1e-6
+    and after.angle >= before.angle
+}
+
+// It stops where it is. It may then come back, if it was going out and hasn't got to the top.
+spec fn stops(before: Instant, after: Instant) -> Bool {
+  after.motion == 0
+    and after.mark == before.mark
+    and after.angle == before.angle
+    and after.leg
+      == (if before.leg == :outward and before.mark < 700 { Leg.returning } else { Leg.over })
+}
+
+spec fn spin_energy(now: Instant) -> F64 { F64(now.motion) * now.spin_share }
+
+// The energy that a centimeter costs, rounded up: 400 micrometers for each radian, a 5000th of the
+// motion for the air, and the part of it that's knocked out.
+pub spec fn toll(motion: Int, from: Seat, to: Seat, gyration: Gyration) -> Int {
+  cost = 400.0 * turn(from, to) + F64(motion) * (1.0 / 5000.0 + knock(from, to, gyration))
+  cost.ceil().to_int_clamped(low: 0)
+}
+
+// The radians that it turns through, which is how far its center goes over its mean radius.
+pub spec fn turn(from: Seat, to: Seat) -> F64 {
+  rise = meters(to.height - from.height)
+  (0.01 * 0.01 + rise * rise).sqrt() / meters((from.radius + to.radius) / 2)
+}
+
+// The part of the motion that's lost if the angular momentum about the new contact is kept.
+pub spec fn knock(from: Seat, to: Seat, gyration: Gyration) -> F64 {
+  (a, b) = (from.spoke(), to.spoke())
+  (r, s) = (meters(from.radius), meters(to.radius))
+  inertia = gyration * gyration
+  kept = max(inertia + a.0 * b.0 + a.1 * b.1, 0.0)
+  1.0 - kept * kept / ((inertia + r * r) * (inertia + s * s))
 }
 
 // The part of the motion that's spin, on a rolling radius of this many micrometers.

@@ -1,11 +1,13 @@
 // How the roller gets from one instant to the next. It moves a centimeter at a time, however long
 // that takes, so there's no gap or post that it can jump over.
 import ./instant { Instant, Leg, Share }
-import ./laws { follows, places }
+import ./laws { follows, is_over, leads, places }
 import ./rails { Rails }
 import ./roller { Gyration, Roller }
 import ./seat { Seat, seat_at }
 import ./units { Mark, lane_length, meters, microns_per_cm }
+
+part motion_proofs
 
 // The brook under the rails is this many centimeters from the foot of the hill, which is low enough
 // to clear the waist of any roller.
@@ -38,6 +40,7 @@ pub fn Course.new(rails: Rails, roller: Roller) -> Course {
 // The roller at rest at the foot of the lane.
 pub fn Course.release(self) -> Instant {
   claim places(self, result) and result.mark == 0 and result.motion == 0
+  claim result.leg == :outward and result.seconds == 0.0
 
   seat = seat_at(@rails, @roller, 0)
   height = seat?.height else (@rails.height_at(0) + @roller.tip * microns_per_cm)
@@ -48,6 +51,8 @@ pub fn Course.release(self) -> Instant {
 pub fn Course.after(self, now: Instant) -> Instant? {
   proved require places(self, now)
   claim if result is some(next) { places(self, next) and follows(now, next) }
+  claim if result is some(next) { leads(self, now, next) }
+  claim (result is none) == is_over(self, now)
   claim if now.seat is none { (result is none) == @is_afloat(now) }
 
   seat = now.seat else return if @is_afloat(now) { none } else { @fall(now) }
@@ -61,6 +66,8 @@ pub fn Course.is_afloat(self, now: Instant) -> Bool {
 
 // Returns none if the roller can't reach the next mark.
 fn Course.move_on(self, now: Instant, seat: Seat) -> Instant? {
+  proved require places(self, now), now.seat == seat
+
   mark = try Mark.of(now.mark + (try direction(now.leg)))
   next_seat = seat_at(@rails, @roller, mark) else return @slip_through(now, mark)
   @roll(now, seat, next_seat)
@@ -74,7 +81,20 @@ table direction(leg: Leg) -> Int? {
 
 // The roller gains as motion what it loses in height, less what's rubbed or knocked out of it.
 fn Course.roll(self, now: Instant, from: Seat, to: Seat) -> Instant? {
-  distance = (0.01.powi(2) + meters(to.height - from.height).powi(2)).sqrt()
+  proved require places(self, now), now.seat == from
+  proved require seat_at(@rails, @roller, to.mark) == to, (to.mark - now.mark).abs() == 1
+  claim (result is none)
+    == (now.energy() - to.height - laws.toll(now.motion, from, to, @gyration) < 10)
+  claim if result is some(next) { places(self, next) and follows(now, next) }
+  claim if result is some(next) {
+    next.seat == to
+      and next.mark == to.mark
+      and next.leg == now.leg
+      and laws.rolls(self, now, from, to, next)
+  }
+
+  rise = meters(to.height - from.height)
+  distance = (0.01 * 0.01 + rise * rise).sqrt()
   turn = distance / meters((from.radius + to.radius) / 2)
   loss = resistance * turn + F64(now.motion) * (1.0 / F64(drag) + jolt(from, to, @gyration))
   motion = now.energy() - to.height - loss.ceil().to_int_clamped(low: 0)
@@ -82,7 +102,12 @@ fn Course.roll(self, now: Instant, from: Seat, to: Seat) -> Instant? {
 
   spin_share = rolling_spin_share(to.radius, @gyration)
   var next = Instant { ..now, mark: to.mark, height: to.height, seat: to, motion, spin_share }
-  next.seconds += 2.0 * distance / (now.speed() + next.speed())
+  seconds = 2.0 * distance / (now.speed() + next.speed())
+  prove 0.009 <= distance <= 2.0 and 0.01 <= turn <= 40.0
+  prove spin_share <= 0.9965
+  proof takes_time(now, next, distance)
+  proof adds_up(now.angle, turn * F64(to.mark - from.mark))
+  next.seconds += seconds
   next.angle += turn * F64(to.mark - from.mark)
   next
 }
@@ -105,18 +130,35 @@ fn jolt(from: Seat, to: Seat, gyration: F64) -> F64 {
 
 // The tips scrape off the rails, which stops the roller's travel and leaves its spin.
 fn Course.slip_through(self, now: Instant, mark: Mark) -> Instant {
+  proved require places(self, now), now.seat is not none
+  proved require seat_at(@rails, @roller, mark) is none, (mark - now.mark).abs() == 1
+  claim places(self, result) and follows(now, result)
+  claim result.mark == mark and result.leg == now.leg and laws.slips(now, result)
+
   motion = (F64(now.motion) * now.spin_share).to_int_clamped(0, now.motion)
-  seconds = now.seconds + 0.01 / max(now.speed(), 0.05)
-  angle = now.angle + now.spin(@gyration) * (seconds - now.seconds)
-  Instant { ..now, mark, seat: none, motion, spin_share: 1.0, seconds, angle }
+  var next = Instant { ..now, mark, seat: none, motion, spin_share: 1.0 }
+  seconds = 0.01 / max(now.speed(), 0.05)
+  prove 0.0 <= now.speed() <= 8.0
+  proof spins_on(now, @gyration, seconds)
+  proof rounds_down(now.motion, now.spin_share)
+  next.seconds += seconds
+  next.angle += now.spin(@gyration) * seconds
+  next
 }
 
 // The roller falls a centimeter, and spins on as it was.
 fn Course.fall(self, now: Instant) -> Instant {
+  proved require places(self, now), now.seat is none, not @is_afloat(now)
+  claim places(self, result) and follows(now, result)
+  claim laws.falls(now, result)
+
   motion = now.motion + microns_per_cm
   spin_share = F64(now.motion) * now.spin_share / F64(motion)
   var next = Instant { ..now, height: now.height - microns_per_cm, motion, spin_share }
   seconds = 2.0 * 0.01 / (now.speed() + next.speed())
+  prove spin_share <= 0.9965
+  proof takes_time(now, next, 0.01)
+  proof spins_on(now, @gyration, seconds)
   next.seconds += seconds
   next.angle += now.spin(@gyration) * seconds
   next

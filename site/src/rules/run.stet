@@ -1,6 +1,6 @@
 // A whole run, which is worked out at once and then played back.
 import ./instant { Instant, gravity, speed_and_spin_hold_the_motion }
-import ./laws { follows, places }
+import ./laws { follows, is_over, leads, places }
 import ./motion { Course }
 import ./rails { Rails }
 import ./roller {
@@ -13,10 +13,12 @@ pub type Run { pub readonly course: Course, pub readonly instants: List<Instant>
   claim @instants.size > 0 and @instants[0].mark == 0 and @instants[0].motion == 0
   claim every now in @instants { places(@course, now) }
   claim every i in 1..@instants.size { follows(@instants[i - 1], @instants[i]) }
+  claim every i in 1..@instants.size { leads(@course, @instants[i - 1], @instants[i]) }
+  claim is_over(@course, @instants[@instants.size - 1])
+  claim @instants[0].leg == :outward and @instants[0].seconds == 0.0
 
 pub fn Run.new(rails: Rails, roller: Roller) -> Run {
   claim result.course.rails == rails and result.course.roller == roller
-  claim if result.last().seat is none { result.course.is_afloat(result.last()) }
 
   course = Course(rails, roller)
   var instants: List<Instant> = [course.release()]

@@ -60,6 +60,27 @@ test "a roller that can't top a rise comes back once, and is chocked" {
   expect run.last().motion == 0 and 0 < run.last().mark < 30
 }
 
+test "a roller that comes back unwinds, and is at the same angle at each place as on its way out" {
+  run = Run(Rails([0, -10, -10, 5, 5, 5, 5, 5], [100; 8]), :log)
+  homeward = run.instants.filter(now => now.leg != :outward)
+  expect homeward.size > 200 and run.instants[250].angle > 8.0
+  for now in homeward { expect now.angle.is_near(run.instants[now.mark].angle, 1e-9) }
+}
+
+test "a roller that drops through loses its travel, and spins on as it was" {
+  run = Run(Rails([0, -10, -20, -30, -30, -30, -30, -30], [10, 10, 10, 10, 181, 10, 10, 10]), :log)
+  (held, dropped) = (run.instants[399], run.instants[400])
+  expect held.speed() > 1.5 and dropped.speed() == 0.0
+
+  // A third of a log's motion is spin.
+  expect (dropped.motion - held.motion / 3).abs() <= 1
+  spin = held.speed() / 0.3
+  for now in run.instants[400..] {
+    expect now.spin(run.course.gyration).is_near(spin, 1e-4)
+    expect (now.angle - held.angle).is_near(spin * (now.seconds - held.seconds), 1e-4)
+  }
+}
+
 test "it drops into the brook through a hole that's one centimeter long" {
   run = Run(Rails([0, -10, -20, -30, -30, -30, -30, -30], [10, 10, 10, 10, 181, 10, 10, 10]), :log)
   expect run.ending() == :dropped and run.last().mark == 400 and run.furthest().mark == 399
@@ -95,5 +116,15 @@ test "any run rolls without slipping, in time, and never gains energy" (
     seat = now.seat else continue
     expect now.speed().is_near(now.spin(run.course.gyration) * meters(seat.radius), 1e-9)
     expect now.height - roller.waist * 10_000 > water_level * 10_000
+    if now.mark == before.mark { continue }
+
+    // The clock and the drawn angle agree with the speed and the radius, whichever way it goes.
+    moved = 0.01.hypot(meters(now.height - before.height))
+    radius = meters(seat.radius + (before.seat?.radius else 0)) / 2.0
+    expect ((now.seconds - before.seconds) * (before.speed() + now.speed()) / 2.0).is_near(
+      moved,
+      1e-9,
+    )
+    expect ((now.angle - before.angle) * radius).is_near(moved * F64(now.mark - before.mark), 1e-5)
   }
 }

@@ -9,12 +9,34 @@ import ./units { Mark, lane_length, meters, microns_per_cm, microns_per_meter }
 
 // With its axle over `mark`, the roller touches the rails at `contact`. `height` is the axle's, and
 // `radius` is that of the circles it rolls on. Both are in micrometers.
-pub data Seat { mark: Mark, contact: Mark, height: Int, radius: Int }
+pub type Seat {
+  pub readonly mark: Mark,
+  pub readonly contact: Mark,
+  pub readonly height: Int,
+  pub readonly radius: Int,
+}
+  claim 60_000 <= @radius <= 750_000 and -300_000 <= @height <= 1_550_000
+  claim -@radius <= (@contact - @mark) * microns_per_cm <= @radius
 
 // How far the point of contact is ahead of the axle, and how far below it, in meters.
 pub fn Seat.spoke(self) -> (F64, F64) {
+  claim result.0 == meters((@contact - @mark) * microns_per_cm) and 0.0 <= result.1 <= 0.751
+  claim (result.0 * result.0 + result.1 * result.1 - meters(@radius) * meters(@radius)).abs()
+    <= 1e-14
+
   ahead = (@contact - @mark) * microns_per_cm
+  proof spoke_is_a_radius(@radius, ahead)
   (meters(ahead), F64(@radius * @radius - ahead * ahead).sqrt() / F64(microns_per_meter))
+}
+
+proof fn spoke_is_a_radius(radius: Int, ahead: Int) {
+  require 60_000 <= radius <= 750_000, -radius <= ahead <= radius
+
+  spec square = radius * radius - ahead * ahead
+  spec (x, y, r) = (meters(ahead), F64(square).sqrt() / F64(microns_per_meter), meters(radius))
+  claim (x * x + y * y - r * r).abs() <= 1e-14
+
+  prove 0 <= square <= 562_500_000_000
 }
 
 // Returns none where the roller drops through.
