@@ -63,6 +63,16 @@ pub spec fn is_held(course: Course, now: Instant) -> Bool {
   now.energy() - to.height - toll(now.motion, from, to, course.gyration) < 10
 }
 
+// Every step makes this smaller, which is why every run ends.
+pub spec fn steps_left(now: Instant) -> Int {
+  if now.seat is none { return now.height + 1_100_000 }
+  3_000_000 + match now.leg {
+    :outward => 1402 - now.mark
+    :returning => now.mark + 1
+    :over => 0
+  }
+}
+
 spec fn mark_ahead(now: Instant) -> Int {
   if now.leg == :outward { now.mark + 1 } else { now.mark - 1 }
 }
@@ -97,7 +107,8 @@ pub spec fn falls(before: Instant, after: Instant) -> Bool {
 
 // It stops where it is. It may then come back, if it was going out and hasn't got to the top.
 spec fn stops(before: Instant, after: Instant) -> Bool {
-  after.motion == 0
+  before.motion > 0
+    and after.motion == 0
     and after.mark == before.mark
     and after.angle == before.angle
     and after.leg

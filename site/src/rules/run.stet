@@ -20,9 +20,16 @@ pub type Run { pub readonly course: Course, pub readonly instants: List<Instant>
 pub fn Run.new(rails: Rails, roller: Roller) -> Run {
   claim result.course.rails == rails and result.course.roller == roller
 
+  claim terminates
+
   course = Course(rails, roller)
   var instants: List<Instant> = [course.release()]
-  while course.after(instants[instants.size - 1]) is some(next) { instants.push(next) }
+  while course.after(instants[instants.size - 1]) is some(next) {
+    decreases laws.steps_left(instants[instants.size - 1])
+
+    instants.push(next)
+  }
+
   Run { course, instants }
 }
 

@@ -28,6 +28,13 @@ test "a cone stays where it is on rails that climb and don't spread" {
   expect Run(Rails([0, 4, 8, 12, 16, 20, 24, 28], [10; 8]), :cone).ending() == :stuck
 }
 
+// A slope of 1 in 100 gives 0.1 mm in each centimeter, and rolling resistance takes 0.014 of that.
+test "the gentlest slope that can be set starts a log, and it coasts a long way on the level" {
+  expect Run(Rails([0, -1, -2, -3, -4, -5, -6, -7], [100; 8]), :log).ending() == :arrived
+  run = Run(Rails([0, -1, -1, -1, -1, -1, -1, -1], [100; 8]), :log)
+  expect run.ending() == :fell_short and run.furthest().motion < 25 and run.furthest().mark > 600
+}
+
 test "a log rolls down a slope as the textbook says" {
   // It gains 2/3 g sin θ each second, which is 0.2614 m/s at 1 in 25. Rolling resistance takes 3.3%
   // of that, and the air takes 4.9% after 2.5 m.
