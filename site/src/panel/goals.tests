@@ -1,4 +1,4 @@
-import test_tabs { css }
+import test_tabs { css, wait }
 import ../helpers { open_lane, open_page, settings, skip, text_of }
 
 with test_tabs
@@ -13,6 +13,24 @@ test "the posts score as the roller reaches them, and the verdict waits for the 
   skip(tab)
   expect tab.count(css(".posts .scored")) == 3
   expect text_of(tab, ".verdict p") == "The rails went up 28.0 cm. The center went down 20.2 cm."
+}
+
+// Posts 4 and 3 are passed on the way out, before their turn, and post 1 is passed again later.
+test "as a run plays out and home, the posts light one by one, and stay lit" {
+  set_time_limit(120s)
+  tab = open_page("/?rails=postman.cone.0_10.4_62.8_100.13_126.19_142.26_150.34_154.46_156")
+  tab.click("Fast forward")
+  tab.click("Let it roll")
+  tab.click("Farmer's view")
+  var seen: List<Text> = [""]
+  for _ in 0..40 {
+    wait(250ms)
+    lit = text_of(tab, ".posts .scored .disk")
+    if seen.last() != lit { seen.push(lit) }
+  }
+
+  expect tab.is_visible("Roll again")
+  expect seen == ["", "1", "1 | 2", "1 | 2 | 3", "1 | 2 | 3 | 4"]
 }
 
 test "a missed post stops the later ones from scoring" {

@@ -55,6 +55,14 @@ pub fn Reel.finish_swing(edit self) { @swing = @goal() }
 
 // Moves on by `elapsed` seconds, in which the run goes `pace` times as fast as life.
 pub fn Reel.advance(edit self, elapsed: F64, pace: F64, length: F64) {
+  // Outside a rewind, the run's time only goes on. That keeps a scored post from going out again.
+  claim if old @cue != :rewinding
+      and 0.0 <= old @seconds <= length
+      and 0.0 <= elapsed <= 1e6
+      and 0.0 <= pace <= 1e6 {
+    old @seconds <= @seconds <= length
+  }
+
   swing_left = (@goal() - @swing).abs()
   step = min(elapsed / swing_seconds, swing_left)
   if step == swing_left { @finish_swing() } else { @swing += step.copysign(@goal() - @swing) }

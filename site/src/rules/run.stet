@@ -95,6 +95,13 @@ pub proof fn center_never_climbs(run: Run, index: Int) {
   if index > 0 { center_never_climbs(run, index - 1) }
 }
 
+pub proof fn time_never_runs_back(run: Run, earlier: Int, later: Int) {
+  require 0 <= earlier <= later < run.instants.size
+  claim run.instants[earlier].seconds <= run.instants[later].seconds
+
+  if earlier < later { time_never_runs_back(run, earlier, later - 1) }
+}
+
 // No run gets past a place where the rails are too far apart.
 pub proof fn never_crosses_a_hole(run: Run, hole: Mark, index: Int) {
   require 0 <= index < run.instants.size

@@ -1,7 +1,7 @@
 // A run on a lane, and what it earns.
 import ./lanes { Layout, Plan }
 import ./posts
-import ./run { Run }
+import ./run { Run, time_never_runs_back }
 import ./units { microns_per_cm }
 
 pub type Rosette = uphill | brisk | lofty
@@ -20,11 +20,41 @@ pub fn Trial.new(plan: Plan, layout: Layout) -> Trial {
 }
 
 // When the post scored, if it did.
-pub fn Trial.seconds_at(self, post: Int) -> F64? { @run.instants[try @scores.get(post)].seconds }
+pub fn Trial.seconds_at(self, post: Int) -> F64? {
+  claim (result is not none) == (0 <= post < @scores.size)
+  claim if result is some(seconds) { seconds == @run.instants[@scores[post]].seconds }
+
+  @run.instants[try @scores.get(post)].seconds
+}
 
 // How many posts had scored by this time.
 pub fn Trial.score_by(self, seconds: F64) -> Size {
   @scores.count(at => @run.instants[at].seconds <= seconds)
+}
+
+// The posts that are shown as scored are the first few, and are just those whose time has come.
+pub proof fn posts_light_in_order(trial: Trial, seconds: F64, post: Size) {
+  claim (post < trial.score_by(seconds))
+    == (trial.seconds_at(post) is some(scored) and scored <= seconds)
+
+  counts_the_first_few(trial.run, trial.scores, seconds)
+}
+
+pub proof fn the_count_only_grows(trial: Trial, earlier: F64, later: F64) {
+  require earlier <= later
+  claim trial.score_by(earlier) <= trial.score_by(later) <= trial.plan.posts.size
+}
+
+proof fn counts_the_first_few(run: Run, scores: [Int], seconds: F64) {
+  require every at in scores { 0 <= at < run.instants.size }
+  require every i in 1..scores.size { scores[i - 1] < scores[i] }
+
+  spec count = scores.count(at => run.instants[at].seconds <= seconds)
+  claim every i, scored in scores { (i < count) == (run.instants[scored].seconds <= seconds) }
+
+  last = scores.size - 1
+  if last >= 0 { counts_the_first_few(run, scores[..last], seconds) }
+  if last >= 1 { time_never_runs_back(run, scores[last - 1], scores[last]) }
 }
 
 pub fn Trial.earns(self, rosette: Rosette) -> Bool {
