@@ -1,5 +1,7 @@
 // The marker posts, and when each one scores.
+import math { tau }
 import ./instant { Instant, turns_a_minute }
+import ./laws { places }
 import ./motion { Course }
 import ./rails { Height }
 import ./run { Run }
@@ -14,7 +16,10 @@ pub data Post { mark: Mark, ribbon: Height, demand: Demand = :nothing }
 pub fn Post.is_met(self, course: Course, now: Instant) -> Bool {
   spec is_high_enough = course.rails.height_at(now.mark) >= @ribbon * microns_per_cm
   spec is_there = now.mark == @mark and now.seat is not none and is_high_enough
-  claim if @demand == :nothing { result == is_there } else { is_there or not result }
+  claim match @demand {
+    :nothing => result == is_there
+    :spin(least) | :speed(least) => result == (is_there and @demand.reading(course, now) >= least)
+  }
 
   @is_passed(now) and @shortfall(course) == 0 and @demand.is_met(course, now)
 }
@@ -35,6 +40,18 @@ fn Demand.is_met(self, course: Course, now: Instant) -> Bool {
 
 // The figure that the demand is about, in its own units, rounded down.
 pub fn Demand.reading(self, course: Course, now: Instant) -> Int {
+  spec exact = if self is :spin(_) {
+    now.spin(course.gyration) * 60.0 / tau
+  } else {
+    now.speed() * 100.0
+  }
+
+  claim if places(course, now) { F64(result) <= exact < F64(result) + 1.000001 }
+
+  prove if places(course, now) {
+    0.0 <= now.speed() <= 8.0 and 0.0 <= now.spin(course.gyration) <= 80.0
+  }
+
   figure = if self is :spin(_) {
     turns_a_minute(now.spin(course.gyration))
   } else {

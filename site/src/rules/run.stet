@@ -39,6 +39,9 @@ pub fn Run.seconds(self) -> F64 { @last().seconds }
 
 // The first instant at which it's furthest up the lane while it's still on the rails.
 pub fn Run.furthest(self) -> Instant {
+  claim any now in @instants { identical(now, result) }
+  claim every now in @instants { now.seat is none or now.mark <= result.mark }
+
   var furthest = @first()
   for now in @instants {
     if now.seat is not none and now.mark > furthest.mark { furthest = now }
@@ -79,6 +82,7 @@ pub fn Run.ending(self) -> Ending {
   claim (result == :dropped) == any now in @instants { now.seat is none }
   claim (result == :dropped)
     == (@course.rails.gap_at(@last().mark) > @course.roller.width * microns_per_cm)
+  claim (result == :arrived) == any now in @instants { now.mark == 700 and now.seat is not none }
 
   last = @last()
   if last.seat is none { return :dropped }
