@@ -19,6 +19,12 @@ test "a rosette is won at the end of the run, once, and is kept" {
     and text_of(tab, ".rosettes small") == "1 of 24 in all"
 }
 
+test "sliding to the end of the run wins its rosette too" {
+  tab = open_page()
+  tab.type("Time in the run", "1000")
+  expect text_of(tab, ".rosettes .won b") == "Uphill"
+}
+
 test "climbing 40 cm wins Lofty, and a worse run doesn't take it away" {
   tab = open_page()
   tab.press_in("Height at trestle 8", "shift+up")

@@ -1,10 +1,12 @@
 import test_tabs { BrowserTab, TestColor, css, wait }
-import ./helpers { open_page, skip, text_of }
+import ./helpers { open_lane, open_page, skip, text_of }
 
 with test_tabs
 
 const path_color = TestColor { r: 194, g: 24, b: 91, a: 255 }
 const scored_color = TestColor { r: 255, g: 197, b: 51, a: 255 }
+const waiting_color = TestColor { r: 255, g: 253, b: 245, a: 255 }
+const ink = TestColor { r: 51, g: 41, b: 31, a: 255 }
 
 // The color that the side view has at a place, which is in meters.
 fn color_at(tab: BrowserTab, x: F64, y: F64) -> TestColor {
@@ -39,6 +41,39 @@ test "a post turns gold once the roller has passed it" {
   expect color_at(tab, 2.12, 1.38) == scored_color and color_at(tab, 6.62, 1.53) != scored_color
   skip(tab)
   expect color_at(tab, 6.62, 1.53) == scored_color
+}
+
+test "a post that's missed stays white on the canvas, and so do those after it" {
+  tab = open_page()
+  tab.press_in("Height at trestle 5", "down")
+  skip(tab)
+  expect color_at(tab, 2.12, 1.38) == scored_color
+  expect color_at(tab, 4.12, 1.45) == waiting_color and color_at(tab, 6.62, 1.53) == waiting_color
+}
+
+// The last lane's fourth ribbon is at 54 cm, which is well clear of the rails as they're found.
+test "a ribbon is drawn at the height that its post asks for" {
+  tab = open_page()
+  open_lane(tab, 8)
+  tab.click("Side view")
+  wait(2500ms)
+  expect color_at(tab, 7.0, 0.54) == TestColor { r: 37, g: 99, b: 184, a: 255 }
+}
+
+// On a slope of 3 in 4 the log touches 18 cm ahead of its axle, where the rails are 13.5 cm up.
+test "the point of contact is drawn where the roller really touches" {
+  tab = open_page("/?rails=orchard.log.0_100.75_100.0_100.0_100.0_100.0_100.0_100.0_100")
+  tab.click("Side view")
+  wait(2500ms)
+  expect color_at(tab, 0.18, 0.135) == ink and color_at(tab, 0.0, 0.0) != ink
+}
+
+// Just past the middle of this run, it's at rest on rails that are 39.96 cm up.
+test "the gauge rounds a climb down, as the verdict does" {
+  tab = open_page("/?rails=orchard.cone.0_10.4_36.8_62.12_88.16_114.20_140.24_166.43_171")
+  tab.click("Side view")
+  tab.type("Time in the run", "528")
+  expect tab.texts(css(".gauges dd")).first() == "up 39.9 cm"
 }
 
 // The radius goes from 57.35 cm to 9.12, while the rails rise 28.

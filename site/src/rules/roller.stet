@@ -52,13 +52,13 @@ pub proof fn a_centimeter_wider_meets_a_thinner_part(roller: Roller, narrow: Int
   claim roller.radius_at(wide) < roller.radius_at(narrow)
 
   (near, far) = (narrow * 100 / roller.width, wide * 100 / roller.width)
-  prove 38_000 <= near and near + 3_800 <= far <= whole by { cases roller }
+  prove 33_000 <= near and near + 3_300 <= far <= whole by { cases roller }
   profiles_fall_away(roller, near, far)
   prove roller.radius_at(wide) < roller.radius_at(narrow) by { cases roller }
 }
 
 proof fn profiles_fall_away(roller: Roller, near: Int, far: Int) {
-  require 38_000 <= near, near + 3_800 <= far <= whole
+  require 33_000 <= near, near + 3_300 <= far <= whole
   claim roller.fullness(far) + 100 <= roller.fullness(near)
 
   prove far * far >= near * near + 200 * whole

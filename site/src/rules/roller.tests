@@ -9,6 +9,11 @@ test "halfway out, the cone is straight, the lemon bulges and the top is hollow"
   expect Roller.top.radius_at(750_000) == 289_999
 }
 
+test "the spindle is a long, slim cone, and the log has no bulge" {
+  expect Roller.spindle.radius_at(1_300_000) == 280_000
+  expect Roller.log.radius_at(900_000) == 300_000
+}
+
 test "a roller spans a gap of exactly its width, and no more" {
   expect Roller.cone.spans(2_000_000) and not Roller.cone.spans(2_000_001)
 }

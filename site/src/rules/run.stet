@@ -19,7 +19,6 @@ pub type Run { pub readonly course: Course, pub readonly instants: List<Instant>
 
 pub fn Run.new(rails: Rails, roller: Roller) -> Run {
   claim result.course.rails == rails and result.course.roller == roller
-
   claim terminates
 
   course = Course(rails, roller)
@@ -83,6 +82,7 @@ pub fn Run.ending(self) -> Ending {
   claim (result == :dropped)
     == (@course.rails.gap_at(@last().mark) > @course.roller.width * microns_per_cm)
   claim (result == :arrived) == any now in @instants { now.mark == 700 and now.seat is not none }
+  claim (result == :stuck) == every now in @instants { now.mark == 0 and now.seat is not none }
 
   last = @last()
   if last.seat is none { return :dropped }

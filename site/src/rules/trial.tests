@@ -107,3 +107,17 @@ test "the culvert can't be narrowed, nor the foot of the hill raised" {
   expect trial.run.course.rails
     == Rails([0, 50, 50, 50, 50, 50, 50, 50], [100, 100, 100, 100, 230, 100, 100, 100])
 }
+
+test "the gateway, the culvert and the barn door are the only gaps that are fixed" {
+  for lane in Lane.all {
+    rails = Trial(lane.plan(), Layout { rails: Rails([0; 8], [99; 8]) }).run.course.rails
+    gaps: [Gap; 8] = match lane {
+      :gate => [99, 99, 99, 99, 30, 99, 99, 99]
+      :culvert => [99, 99, 99, 99, 230, 99, 99, 99]
+      :barn => [110, 99, 99, 99, 99, 99, 99, 99]
+      else => [99; 8]
+    }
+
+    expect (lane, rails) == (lane, Rails([0; 8], gaps))
+  }
+}
