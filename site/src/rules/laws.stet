@@ -11,6 +11,7 @@ import ./units { meters }
 pub spec fn places(course: Course, now: Instant) -> Bool {
   is_on_its_seat = if now.seat is some(seat) {
     now.height == seat.height
+      and (now.motion == 0 or now.leg != :over)
       and (now.motion == 0 or now.spin_share == spin_share_on(seat.radius, course.gyration))
   } else {
     true

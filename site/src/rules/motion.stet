@@ -53,6 +53,7 @@ pub fn Course.after(self, now: Instant) -> Instant? {
   claim if result is some(next) { places(self, next) and follows(now, next) }
   claim if result is some(next) { leads(self, now, next) }
   claim (result is none) == is_over(self, now)
+  claim if result is some(next) { 0 <= laws.steps_left(next) < laws.steps_left(now) }
   claim if now.seat is none { (result is none) == @is_afloat(now) }
 
   seat = now.seat else return if @is_afloat(now) { none } else { @fall(now) }
@@ -81,7 +82,7 @@ table direction(leg: Leg) -> Int? {
 
 // The roller gains as motion what it loses in height, less what's rubbed or knocked out of it.
 fn Course.roll(self, now: Instant, from: Seat, to: Seat) -> Instant? {
-  proved require places(self, now), now.seat == from
+  proved require places(self, now), now.seat == from, now.leg != :over
   proved require seat_at(@rails, @roller, to.mark) == to, (to.mark - now.mark).abs() == 1
   claim (result is none)
     == (now.energy() - to.height - laws.toll(now.motion, from, to, @gyration) < 10)

@@ -109,6 +109,20 @@ proof fn a_fatter_circle_sits_higher(across: Int, up: Int, radius: Int, clear: I
 
 // How the roller would sit if the rails had no point but this one, or none if it's out of reach.
 fn resting_on(rails: Rails, roller: Roller, mark: Mark, point: Mark) -> Seat? {
+  claim if result is some(seat) {
+    seat.mark == mark and seat.contact == point and touches(rails, roller, seat)
+  }
+
+  claim if point == mark {
+    (result is none) == (rails.gap_at(mark) > roller.width * microns_per_cm)
+  }
+
+  claim every height: Int {
+    if cuts_into(rails, roller, mark, height, point) {
+      result is some(seat) and height < seat.height
+    }
+  }
+
   gap = rails.gap_at(point)
   if not roller.spans(gap) { return none }
   radius = roller.radius_at(gap)
