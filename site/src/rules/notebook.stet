@@ -54,7 +54,6 @@ pub fn Notebook.award(edit self, lane: Lane, trial: Trial) {
   claim every other: Lane { @layout(other) == old @layout(other) }
 
   for at, rosette in Rosette.all {
-    invariant every other: Lane { @layout(other) == old @layout(other) }
     invariant every other: Lane {
       every kind: Rosette {
         @has_won(other, kind)

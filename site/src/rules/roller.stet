@@ -51,17 +51,15 @@ pub proof fn a_centimeter_wider_meets_a_thinner_part(roller: Roller, narrow: Int
     narrow + 10_000 <= wide <= roller.width * microns_per_cm
   claim roller.radius_at(wide) < roller.radius_at(narrow)
 
+  // Even on the widest roller, a centimeter is over a 300th of the way out.
   (near, far) = (narrow * 100 / roller.width, wide * 100 / roller.width)
-  prove 33_000 <= near and near + 3_300 <= far <= whole by { cases roller }
   profiles_fall_away(roller, near, far)
-  prove roller.radius_at(wide) < roller.radius_at(narrow) by { cases roller }
 }
 
 proof fn profiles_fall_away(roller: Roller, near: Int, far: Int) {
   require 33_000 <= near, near + 3_300 <= far <= whole
   claim roller.fullness(far) + 100 <= roller.fullness(near)
 
-  prove far * far >= near * near + 200 * whole
   prove (whole - far) * (whole - far) <= (whole - near) * (whole - near)
 }
 

@@ -35,8 +35,6 @@ proof fn spoke_is_a_radius(radius: Int, ahead: Int) {
   spec square = radius * radius - ahead * ahead
   spec (x, y, r) = (meters(ahead), F64(square).sqrt() / F64(microns_per_meter), meters(radius))
   claim (x * x + y * y - r * r).abs() <= 1e-14
-
-  prove 0 <= square <= 562_500_000_000
 }
 
 // Returns none where the roller drops through.

@@ -40,6 +40,7 @@ pub proof fn posts_light_in_order(trial: Trial, seconds: F64, post: Size) {
   counts_the_first_few(trial.run, trial.scores, seconds)
 }
 
+// As a run is shown, the count never falls, and never passes the number of posts.
 pub proof fn the_count_only_grows(trial: Trial, earlier: F64, later: F64) {
   require earlier <= later
   claim trial.score_by(earlier) <= trial.score_by(later) <= trial.plan.posts.size
