@@ -27,41 +27,78 @@ It's written in Stet, whose pages are experimental. It has only been tried in Ch
   energy to rolling resistance, to the air, and to jolts where its contact jumps.
 - **A roller that turns back** is chocked where it next stops. One that drops falls straight down,
   and wins no rosette, whatever it had scored.
+- **A near miss never reads as a win.** A post's time is shown rounded up, and a climb rounded down.
 - **The first trestle's height is fixed,** since every climb is measured from it.
 
 ## The rules, and what's proved
 
 A run is worked out a centimeter at a time, with heights and energies in whole micrometers. These
-are proved for every roller and every setting of the rails, at each of those steps.
+are proved for every roller and every setting of the rails, at each of those steps. laws.stet says
+what a step has to do.
 
 - **Its height and rolling radius come from where it touches.** There's a point of the rails on
   its underside, to within a micrometer, and its rolling radius is its profile's at that point's
-  gap. No other point cuts into it. The rails are looked at once a centimeter. (`seat.stet`)
-- **A wider gap never meets a fatter part of it.** (`roller.stet`)
-- **Its total energy never rises,** so its center never gets above where it was let go.
-  (`run.stet`) The speed and spin that are worked out from that energy add up to it again, for
-  any motion up to that of a 10 m fall, and any radius of gyration from 10 cm to 1 m. That the
-  five rollers are in that range is tested. (`instant.stet`)
+  gap. No other point cuts into it. The rails run straight between trestles, and are looked at once
+  a centimeter. (`seat.stet`, `rails.stet`)
+- **Narrow gaps raise it.** Pinching any trestles never lowers it or drops it, and pinching them
+  all raises any roller but the log. A wider gap never meets a fatter part of it. (`seat.stet`,
+  `roller.stet`)
+- **Wide gaps trade travel for spin.** On the rails, its speed is its spin times the rolling radius
+  that it has just then, to within 0.01 mm a second. Where it touches wider rails, no less of its
+  motion is spin. If they're a centimeter wider, more is, but for the log. (`run.stet`)
+- **Its total energy never rises,** so its center never gets above where it was let go. The speed
+  and spin that are worked out from that energy add up to it again. (`run.stet`)
+- **It never stops or turns back with energy to spare.** Each centimeter costs just what resistance,
+  the air and a jolt take, and it goes on if that leaves it 10 micrometers of motion. Otherwise it
+  stops, as it does at either end of the lane. The cost is at most 0.07 mm, a 149th of the rise or
+  fall, and a 5000th of its motion, with more only as its contact shifts around its axle. It starts
+  if its center's first centimeter is 0.08 mm downhill, and never if that's level or uphill, unless
+  that centimeter drops it. It turns back at most once, and every run ends. (`laws.stet`,
+  `spare.stet`, `run.stet`)
+- **It turns the way that it rolls,** forward on its way out and backward on its way home, by the
+  distance over its radius. (`laws.stet`)
 - **It drops through just where the gap under its axle exceeds its width.** It can't jump such a
-  place, and once it's through, it only goes down, until it's in the brook. (`seat.stet`,
-  `run.stet`)
+  place. It loses its travel there and keeps just the spin that it had, and then it only goes down,
+  until it's in the brook. (`seat.stet`, `laws.stet`, `run.stet`)
 - **Each post scores at most once, and only in order.** It scores the first time that it's met
-  after its turn has come, and is never met from rails below its ribbon. (`posts.stet`)
-- **No rosette is earned unless every post scored and the roller stayed dry,** and awarding one
-  takes no other away. (`trial.stet`, `notebook.stet`)
+  after its turn has come. It's met just when the roller passes on rails as high as its ribbon, with
+  any spin or speed that it asks for. (`posts.stet`)
+- **The count of posts only grows as the run's time goes on.** Those that count at any time are the
+  first few, and are just those that have scored by then. Playing only moves that time forward,
+  except to rewind for another showing. (`trial.stet`, `pose.stet`, `reel.stet`)
+- **A trial is run on the roller and rails that it's given,** with only the first trestle's height
+  and the lane's fixed gaps put back. A dial changes just its own setting. (`trial.stet`,
+  `lanes.stet`, `dials.stet`)
+- **A rosette is earned just when its terms are met.** Each needs every post scored and a dry
+  roller. For Brisk, the last post scores no later than the limit. For Lofty, the roller gets to
+  rails that are at least that far above the first trestle. Awarding a trial gives its lane just the
+  rosettes that it earns, and neither that nor keeping a layout takes one away. (`trial.stet`,
+  `notebook.stet`)
+
+The proofs stop at the values in rules/. None covers a handler, a view, the canvas or the browser's
+storage, and none says that the code can't panic.
+
+## What's checked as it's built or run
+
+- The build checks that each roller's radius of gyration is from 10 cm to 1 m, which the proofs
+  about speed and spin rely on.
+- Each award checks that its trial was run on that lane.
 
 ## What's only tested
 
-- That the roller moves as it should. Its acceleration, its inertia and what a jolt costs are
-  compared with textbook answers. Rolling without slipping is tried on generated rails.
-- The exact shape of each profile, that the rails are straight between trestles, and that looking
-  at them every millimeter would change the roller's height by less than one.
-- A post's demand for spin or speed, the limits for Brisk and Lofty, and that all 24 rosettes can
-  be won.
+- That the laws are good physics. The roller's acceleration, its inertia and what a jolt costs are
+  compared with textbook answers.
+- How long each step takes, which is what Brisk is judged on. It's only proved that time never runs
+  back. On generated rails, each rolling step's time is compared with its length and speed.
+- The exact shape of each profile, and that looking at the rails every millimeter would change the
+  roller's height by less than one.
+- Which gaps each lane fixes, and that all 24 rosettes can be won.
+- That the page runs the layout that it draws, which is checked after every event of every page
+  test, and that it awards rosettes when a run ends and not before.
 - All that's shown, including the roller's place between two steps. Page tests read back the
-  gauges, posts and verdicts, the two drawings, and the canvas's pixels for the path, the roller
-  and the rails. They also try interrupted drags, two fingers, two tabs, damaged links and saves,
-  and a phone's screen.
+  gauges, posts and verdicts, the two drawings, and the canvas's pixels for the path, the roller,
+  its contact, the posts and the rails. They also try interrupted drags, two fingers, two tabs,
+  damaged links and saves, and a phone's screen.
 
 Which noises a run makes is tested, but nothing checks how they sound.
 
@@ -69,7 +106,9 @@ Which noises a run makes is tested, but nothing checks how they sound.
 
 It's all in site/src.
 
-- rules/ has the physics, the scoring and the lanes, with no vars or views.
+- rules/ has the physics, the scoring and the lanes, with no vars or views. Its laws.stet,
+  spare.stet and motion_proofs.stet are only for the prover. The laws repeat some of motion.stet's
+  figures on purpose, so a change to the physics has to be made in both.
 - scene/ paints the canvas, through one camera that takes both views.
 - bench/ has the two drawings with handles, and panel/ has the goals and the rollers.
 - workshop.stet holds the layout, show.stet plays the run back, and saved.stet keeps the notebook.
