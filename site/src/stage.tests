@@ -66,6 +66,9 @@ test "the point of contact is drawn where the roller really touches" {
   tab.click("Side view")
   wait(2500ms)
   expect color_at(tab, 0.18, 0.135) == ink and color_at(tab, 0.0, 0.0) != ink
+
+  // The rolling circle passes there anyway, so look for the dot just inside it too.
+  expect color_at(tab, 0.168, 0.151) == ink and color_at(tab, 0.0, 0.135) != ink
 }
 
 // Just past the middle of this run, it's at rest on rails that are 39.96 cm up.
