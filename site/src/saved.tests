@@ -93,6 +93,14 @@ test "two tabs that play at once both keep what they win and set" {
   expect settings(second, "gap") == "40 41 40 40 40 40 40 40"
 }
 
+test "a tab that was left open doesn't save its old rails over another's" {
+  (stale, busy) = (open_page(), open_page())
+  busy.press_in("Gap at trestle 2", "shift+up")
+  stale.press_in("Gap at trestle 5", "up")
+  busy.reload()
+  expect settings(busy, "gap") == "10 46 62 88 115 140 166 192"
+}
+
 test "the page still opens if what was saved is damaged" {
   tab = open_page()
   tab.store(:local, "uphill-notebook", `{"open":"nowhere"`)
