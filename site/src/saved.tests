@@ -101,6 +101,31 @@ test "a tab that was left open doesn't save its old rails over another's" {
   expect settings(busy, "gap") == "10 46 62 88 115 140 166 192"
 }
 
+type Step = spread | raise | undo | redo | reload
+type Turns = List<(Bool, Step)> where 1 <= it.size <= 6
+
+test "whatever two tabs do on one lane, each shows the rails that the other left" (turns: Turns) {
+  set_time_limit(180s)
+  (first, second) = (open_page(), open_page())
+  for (is_first, step) in turns {
+    (tab, other) = if is_first { (first, second) } else { (second, first) }
+    match step {
+      :spread => tab.press_in("Gap at trestle 2", "up")
+      :raise => tab.press_in("Height at trestle 5", "up")
+      :undo => tab.press("ctrl+z")
+      :redo => tab.press("ctrl+shift+z")
+      :reload => tab.reload()
+    }
+
+    for dial in ["gap", "height"] { expect settings(other, dial) == settings(tab, dial) }
+
+    // A step that the other tab could take back would take this one's with it.
+    if step is :spread | :raise {
+      expect other.is_disabled("Undo") and other.is_disabled("Redo")
+    }
+  }
+}
+
 test "the page still opens if what was saved is damaged" {
   tab = open_page()
   tab.store(:local, "uphill-notebook", `{"open":"nowhere"`)
