@@ -3,8 +3,9 @@ import storage
 import ./rules/lanes { Lane, Layout }
 import ./rules/notebook { Notebook }
 import ./rules/trial { Trial }
+import ./workshop
 
-live slot = storage.slot("uphill-notebook", Notebook {})
+live slot = storage.slot("uphill-notebook", Notebook {}, on.outside_change: workshop.catch_up())
 
 pub live notebook = @slot.value
 

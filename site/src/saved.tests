@@ -101,14 +101,24 @@ test "a tab that was left open doesn't save its old rails over another's" {
   expect settings(busy, "gap") == "10 46 62 88 115 140 166 192"
 }
 
-type Step = spread | raise | undo | redo | reload
-type Turns = List<(Bool, Step)> where 1 <= it.size <= 6
+test "another tab's work on another lane doesn't disturb a run, or its Undo" {
+  (watched, other) = (open_page(), open_page())
+  watched.press_in("Gap at trestle 2", "up")
+  watched.type("Time in the run", "500")
+  open_lane(other, 2)
+  other.click("Lemon")
+  expect watched.is_visible("Carry on") and not watched.is_disabled("Undo")
+}
 
-test "whatever two tabs do on one lane, each shows the rails that the other left" (turns: Turns) {
+type Step = spread | raise | undo | redo | reload
+
+// Opening a page is slow, so the turns are drawn in one long session.
+test "whatever two tabs do on one lane, each shows the rails that the other left" {
   set_time_limit(180s)
   (first, second) = (open_page(), open_page())
-  for (is_first, step) in turns {
-    (tab, other) = if is_first { (first, second) } else { (second, first) }
+  for _ in 0..80 {
+    (tab, other) = if Random.below(2) == 0 { (first, second) } else { (second, first) }
+    step = Step.all[Random.below(Step.all.size)]
     match step {
       :spread => tab.press_in("Gap at trestle 2", "up")
       :raise => tab.press_in("Height at trestle 5", "up")

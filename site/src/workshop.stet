@@ -12,6 +12,9 @@ pub var lane = saved.notebook.open
 pub var layout = saved.notebook.layout(saved.notebook.open)
 pub var selected: TrestleIndex = 3
 
+// The notebook's layout for this lane, when this tab last read or wrote it.
+var kept = saved.notebook.layout(saved.notebook.open)
+
 var history = undo.History<Layout>.new()
 
 // While a handle is being dragged, this is the layout from before. The whole drag is one step.
@@ -30,11 +33,15 @@ tested claim @trial.plan == @lane.plan()
 pub fn open(next: Lane) {
   if next == @lane { return }
   end_drag()
-  (@lane, @layout) = (next, saved.notebook.layout(next))
+  @lane = next
+  load()
   saved.keep_open(next)
-  @history.clear()
-  show.reset()
   show.look_from(:farmer)
+}
+
+// Follows another tab's change to this lane, so that the next change here isn't saved over it.
+pub fn catch_up() {
+  if saved.notebook.layout(@lane) != @kept { load() }
 }
 
 // Sets up someone else's rails. They aren't saved over your own until you change them.
@@ -68,7 +75,7 @@ pub fn end_drag() {
   before = @before_drag.take() else return
   if before == @layout { return }
   @history.record(before)
-  saved.keep_layout(@lane, @layout)
+  keep()
 }
 
 pub fn cancel_drag() { put(@before_drag.take() else return) }
@@ -84,8 +91,21 @@ pub fn redo_change() {
 }
 
 fn retrace() {
-  saved.keep_layout(@lane, @layout)
+  keep()
   show.reset()
+}
+
+// Starts afresh from the notebook's layout.
+fn load() {
+  @kept = saved.notebook.layout(@lane)
+  (@layout, @before_drag) = (@kept, none)
+  @history.clear()
+  show.reset()
+}
+
+fn keep() {
+  saved.keep_layout(@lane, @layout)
+  @kept = @layout
 }
 
 fn turned(dial: Dial, index: TrestleIndex, cm: Int) -> Layout {
