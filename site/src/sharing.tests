@@ -1,4 +1,4 @@
-import test_tabs { open_tab }
+import test_tabs { BrowserTab, open_tab }
 import ./helpers { open_lane, open_page, settings, text_of }
 
 with test_tabs
@@ -30,6 +30,38 @@ test "a link doesn't cost you your own rails" {
   tab.visit(shared)
   tab.click("Undo")
   expect settings(tab, "gap") == "40 41 40 40 40 40 40 40"
+}
+
+const own_gaps = "40 41 40 40 40 40 40 40"
+
+// Sets the second lane's gaps to those, and then follows the link.
+fn visit_with_own_rails() -> BrowserTab {
+  tab = open_page()
+  open_lane(tab, 2)
+  tab.press_in("Gap at trestle 2", "up")
+  tab.visit(shared)
+  tab
+}
+
+// Whether rails with these gaps are anywhere in what's saved.
+fn is_saved(tab: BrowserTab, gaps: Str) -> Bool {
+  text = tab.stored(:local, "uphill-notebook") else ""
+  saved = text.split_text(`"gap":`).list()[1..].map(rest => rest.cut('}').0).join(" ")
+  " {saved} ".contains(" {gaps} ")
+}
+
+test "nor does trying another roller on the link's rails" {
+  tab = visit_with_own_rails()
+  expect is_saved(tab, own_gaps)
+  tab.click("Lemon")
+  expect is_saved(tab, own_gaps)
+}
+
+test "nor does comparing the two by Undo and Redo" {
+  tab = visit_with_own_rails()
+  tab.click("Undo")
+  tab.click("Redo")
+  expect is_saved(tab, own_gaps)
 }
 
 test "a damaged link says so" {
