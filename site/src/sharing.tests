@@ -64,6 +64,39 @@ test "nor does comparing the two by Undo and Redo" {
   expect is_saved(tab, own_gaps)
 }
 
+type Step = follow | spread | undo | redo | start_over | leave | reload
+
+// Opening a page is slow, so the steps are drawn in one long session.
+test "the rails that you had when you followed a link stay saved, until you change them yourself" {
+  set_time_limit(240s)
+  tab = visit_with_own_rails()
+  var owed: List<Text> = [own_gaps]
+  for turn in 0..60 {
+    step = Step.all[Random.below(Step.all.size)]
+    shown = settings(tab, "gap")
+    if step is :spread | :start_over { owed.retain(gaps => gaps != shown) }
+    match step {
+      :follow => {
+        tab.reload()
+        if not tab.is_disabled("Start this lane over") { owed.push(settings(tab, "gap")) }
+        tab.visit(shared.replace("42_80", "42_{100 + turn}"))
+      }
+      :spread => tab.press_in("Gap at trestle 3", "up")
+      :undo => tab.press("ctrl+z")
+      :redo => tab.press("ctrl+shift+z")
+      :start_over => if not tab.is_disabled("Start this lane over") {
+        tab.click("Start this lane over")
+      }
+      :leave => for lane in [3, 2] { open_lane(tab, lane) }
+      :reload => tab.reload()
+    }
+
+    expect (step, owed.filter(gaps => not is_saved(tab, gaps))) == (step, [])
+  }
+
+  expect owed.size > 1
+}
+
 test "a damaged link says so" {
   tab = open_page("/?rails=tramway.top.0_10")
   expect tab.is_visible("That link's rails couldn't be read.")
