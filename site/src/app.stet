@@ -67,6 +67,11 @@ view Tools() {
   live is_muted = saved.notebook.is_muted
 
   <div class="tools">
+    if not saved.notebook.others(workshop.lane).is_empty() {
+      <Tool label="Swap with the rails that are set aside" on.click={workshop.swap()}>
+        <Icon name={icons.arrow_left_right}/>
+      </Tool>
+    }
     <Tool label="Undo" disabled={not workshop.can_undo} on.click={workshop.undo_change()}>
       <Icon name={icons.undo_2}/>
     </Tool>

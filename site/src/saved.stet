@@ -11,6 +11,8 @@ pub live notebook = @slot.value
 
 pub fn keep_open(lane: Lane) { @slot.change(it => it.open = lane) }
 pub fn keep_layout(lane: Lane, layout: Layout) { @slot.change(it => it.keep(lane, layout)) }
+pub fn set_aside(lane: Lane) { @slot.change(it => it.set_aside(lane)) }
+pub fn swap(lane: Lane) { @slot.change(it => it.swap(lane)) }
 
 pub fn keep_muted(is_muted: Bool) { @slot.change(it => it.is_muted = is_muted) }
 

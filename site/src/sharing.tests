@@ -1,4 +1,4 @@
-import test_tabs { BrowserTab, open_tab }
+import test_tabs { BrowserTab, css, open_tab }
 import ./helpers { open_lane, open_page, settings, text_of }
 
 with test_tabs
@@ -62,6 +62,29 @@ test "nor does comparing the two by Undo and Redo" {
   tab.click("Undo")
   tab.click("Redo")
   expect is_saved(tab, own_gaps)
+}
+
+test "rails that were set aside come back in turn, even after a reload" {
+  swap = "Swap with the rails that are set aside"
+  tab = visit_with_own_rails()
+  expect not tab.is_visible(swap)
+  tab.press_in("Gap at trestle 1", "up")
+  expect tab.is_visible("Your own rails are set aside. The swap button brings them back.")
+  tab.visit(shared)
+  tab.press_in("Gap at trestle 2", "up")
+  tab.reload()
+  expect settings(tab, "gap") == "10 21 30 40 50 60 70 80"
+  for gaps in ["11 20 30 40 50 60 70 80", own_gaps, "10 21 30 40 50 60 70 80"] {
+    tab.click(swap)
+    expect settings(tab, "gap") == gaps and tab.is_disabled("Undo")
+  }
+
+  // Rails that have come back are no longer spare, so changing them leaves no old copy in the line.
+  tab.press_in("Gap at trestle 2", "up")
+  tab.click(swap)
+  expect settings(tab, "gap") == "11 20 30 40 50 60 70 80"
+  tab.resize(340, 700)
+  expect not tab.overflows_horizontally(css("html"))
 }
 
 type Step = follow | spread | undo | redo | start_over | leave | reload

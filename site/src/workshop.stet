@@ -1,5 +1,6 @@
 // The lane that's open, and how its rails are set.
 import extra/undo
+import widgets/toasts
 import ./rules/dials { Dial }
 import ./rules/lanes { Lane, Layout }
 import ./rules/rails { TrestleIndex }
@@ -14,6 +15,9 @@ pub var selected: TrestleIndex = 3
 
 // The notebook's layout for this lane, when this tab last read or wrote it.
 var kept = saved.notebook.layout(saved.notebook.open)
+
+// A link's rails have been set up, and nothing has yet been saved over the player's own.
+var is_borrowing = false
 
 var history = undo.History<Layout>.new()
 
@@ -30,6 +34,9 @@ pub live can_redo = @history.can_redo()
 tested claim @trial.run.course.rails == @layout.rails and @trial.run.course.roller == @layout.roller
 tested claim @trial.plan == @lane.plan()
 
+// They're also the ones that are saved, unless they're being dragged or are a link's.
+tested claim @is_dragging or @is_borrowing or @layout == @kept
+
 pub fn open(next: Lane) {
   if next == @lane { return }
   end_drag()
@@ -44,11 +51,20 @@ pub fn catch_up() {
   if saved.notebook.layout(@lane) != @kept { load() }
 }
 
-// Sets up someone else's rails. They aren't saved over your own until you change them.
+// Sets up someone else's rails. They aren't saved until you work on them, and then your own are set
+// aside.
 pub fn borrow(next: Lane, borrowed: Layout) {
   open(next)
-  if borrowed != @layout { @history.record(@layout) }
+  if borrowed == @layout { return }
+  @history.record(@layout)
+  @is_borrowing = true
   put(borrowed)
+}
+
+pub fn swap() {
+  end_drag()
+  saved.swap(@lane)
+  load()
 }
 
 pub fn select(index: TrestleIndex) { @selected = index }
@@ -98,14 +114,20 @@ fn retrace() {
 // Starts afresh from the notebook's layout.
 fn load() {
   @kept = saved.notebook.layout(@lane)
-  (@layout, @before_drag) = (@kept, none)
+  (@layout, @before_drag, @is_borrowing) = (@kept, none, false)
   @history.clear()
   show.reset()
 }
 
 fn keep() {
+  if @layout == @kept { return }
+  if @is_borrowing and @kept != @plan.start {
+    saved.set_aside(@lane)
+    toasts.show("Your own rails are set aside. The swap button brings them back.")
+  }
+
   saved.keep_layout(@lane, @layout)
-  @kept = @layout
+  (@kept, @is_borrowing) = (@layout, false)
 }
 
 fn turned(dial: Dial, index: TrestleIndex, cm: Int) -> Layout {

@@ -3,7 +3,8 @@ import json { Json }
 import ./lanes { Lane, Layout }
 import ./trial { Rosette, Trial }
 
-pub data Entry { layout: Layout? = none, rosettes: List<Rosette> = [] }
+// `spares` has the layouts that were set aside for a link's, with the next to come back first.
+pub data Entry { layout: Layout? = none, rosettes: List<Rosette> = [], spares: List<Layout> = [] }
 
 pub data Notebook {
   open: Lane = :orchard,
@@ -28,7 +29,51 @@ pub fn Notebook.keep(edit self, lane: Lane, layout: Layout) {
     every kind: Rosette { @has_won(other, kind) == old @has_won(other, kind) }
   }
 
+  claim every other: Lane { @spares(other) == old @spares(other) }
+
   @entries.get_or_insert(lane, Entry {}).layout = layout
+}
+
+// Whether the lane has this layout, in use or set aside.
+spec fn Notebook.holds(self, lane: Lane, layout: Layout) -> Bool {
+  lane.plan().admit(layout) == @layout(lane) or @spares(lane).has(layout)
+}
+
+fn Notebook.spares(self, lane: Lane) -> List<Layout> { @entries.get(lane)?.spares else [] }
+
+// The layouts that are set aside, but for the one that's in use.
+pub fn Notebook.others(self, lane: Lane) -> List<Layout> {
+  in_use = @layout(lane)
+  @spares(lane).filter(spare => spare != in_use)
+}
+
+// Keeps a spare copy of the layout that's in use.
+pub fn Notebook.set_aside(edit self, lane: Lane) {
+  claim @spares(lane).has(old @layout(lane))
+  claim has_lost_nothing(old self, self)
+
+  spares = [@layout(lane)] + @others(lane)
+  @entries.get_or_insert(lane, Entry {}).spares = spares
+}
+
+// Takes up the next layout that's set aside, and puts the one in use at the back of the line.
+pub fn Notebook.swap(edit self, lane: Lane) {
+  claim if old @others(lane).first() is some(next) { @layout(lane) == lane.plan().admit(next) }
+  claim has_lost_nothing(old self, self)
+
+  others = @others(lane)
+  next = others.first() else return
+  spares = others[1..] + [@layout(lane)]
+  edit entry = @entries.get_or_insert(lane, Entry {})
+  (entry.layout, entry.spares) = (next, spares)
+}
+
+spec fn has_lost_nothing(before: Notebook, after: Notebook) -> Bool {
+  every lane: Lane {
+    (every kind: Rosette { after.has_won(lane, kind) == before.has_won(lane, kind) })
+      and after.holds(lane, before.layout(lane))
+      and every spare in before.spares(lane) { after.holds(lane, spare) }
+  }
 }
 
 pub fn Notebook.has_won(self, lane: Lane, rosette: Rosette) -> Bool {
@@ -52,6 +97,7 @@ pub fn Notebook.award(edit self, lane: Lane, trial: Trial) {
   }
 
   claim every other: Lane { @layout(other) == old @layout(other) }
+  claim every other: Lane { @spares(other) == old @spares(other) }
 
   for at, rosette in Rosette.all {
     invariant every other: Lane {
@@ -73,6 +119,7 @@ fn Notebook.pin(edit self, lane: Lane, rosette: Rosette) {
   }
 
   claim every other: Lane { @layout(other) == old @layout(other) }
+  claim every other: Lane { @spares(other) == old @spares(other) }
 
   if not @has_won(lane, rosette) {
     @entries.get_or_insert(lane, Entry {}).rosettes.push(rosette)
