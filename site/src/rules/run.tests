@@ -1,5 +1,6 @@
 import ./instant { gravity }
 import ./motion { water_level }
+import ./rails { Height }
 import ./units { meters }
 
 fn uphill() -> Rails {
@@ -95,6 +96,16 @@ test "it drops into the brook through a hole that's one centimeter long" {
   // Its center falls from 0 to -90 cm, which takes 0.428 s.
   expect run.last().height == -900_000
   expect (run.seconds() - run.instants[400].seconds).is_near(0.428, 0.001)
+}
+
+// The log is already leaning on the steep rails past the fifth trestle, which turn it back at 3.99
+// m.
+test "it doesn't drop through a hole that it hasn't the energy to reach" {
+  heights: [Height; 8] = [0, -10, -20, -20, -22, 80, 80, 80]
+  whole = Run(Rails(heights, [10, 10, 10, 10, 180, 10, 10, 10]), :log)
+  holed = Run(Rails(heights, [10, 10, 10, 10, 181, 10, 10, 10]), :log)
+  expect whole.furthest().mark == 399 and whole.ending() == :fell_short
+  expect holed.ending() == :fell_short and holed.last() == whole.last()
 }
 
 test "it drops at once if the first trestle is too wide" {
