@@ -6,6 +6,7 @@ import ./rails { Rails }
 import ./roller {
   Roller, a_centimeter_wider_meets_a_thinner_part, wider_rails_never_meet_a_fatter_part,
 }
+import ./seat { cuts_into }
 import ./units { Mark, lane_length, meters, microns_per_cm }
 
 // Other files can't make or change a Run, so every run that's shown keeps these claims.
@@ -113,6 +114,15 @@ pub proof fn never_crosses_a_hole(run: Run, hole: Mark, index: Int) {
   claim run.instants[index].mark <= hole
 
   if index > 0 { never_crosses_a_hole(run, hole, index - 1) }
+}
+
+// Wherever it rolls to, even into a hole, it had the energy to get over every point of the rails.
+pub proof fn never_rolls_where_it_cannot_climb(run: Run, index: Int, point: Mark) {
+  require 1 <= index < run.instants.size
+
+  spec (before, after) = (run.instants[index - 1], run.instants[index])
+  claim before.seat is none
+    or not cuts_into(run.course.rails, run.course.roller, after.mark, before.energy(), point)
 }
 
 // The speed and spin that are shown have the energy that's counted, and go with the rolling radius
