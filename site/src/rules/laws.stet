@@ -3,7 +3,7 @@
 import ./instant { Instant, Leg }
 import ./motion { Course }
 import ./roller { Gyration }
-import ./seat { Seat, seat_at }
+import ./seat { Seat, cuts_into, seat_at }
 import ./units { meters }
 
 // The roller is at the height that the rails give it, and rolls on its seat's radius. Or else
@@ -56,11 +56,15 @@ pub spec fn is_over(course: Course, now: Instant) -> Bool {
 }
 
 // The roller is chocked, or at an end of the lane, or the next centimeter would leave it less than
-// 10 micrometers of motion.
+// 10 micrometers of motion. If that centimeter is over a hole, it's held just by rails that it
+// hasn't the energy to clear.
 pub spec fn is_held(course: Course, now: Instant) -> Bool {
   from = now.seat else return false
   if now.leg == :over or not 0 <= mark_ahead(now) <= 700 { return true }
-  to = seat_at(course.rails, course.roller, mark_ahead(now)) else return false
+  to = seat_at(course.rails, course.roller, mark_ahead(now)) else return any point in 0..=700 {
+    cuts_into(course.rails, course.roller, mark_ahead(now), now.energy(), point)
+  }
+
   now.energy() - to.height - toll(now.motion, from, to, course.gyration) < 10
 }
 

@@ -4,7 +4,7 @@ import ./instant { Instant, Leg, Share }
 import ./laws { follows, is_over, leads, places }
 import ./rails { Rails }
 import ./roller { Gyration, Roller }
-import ./seat { Seat, seat_at }
+import ./seat { Seat, clears, seat_at }
 import ./units { Mark, lane_length, meters, microns_per_cm }
 
 part motion_proofs
@@ -70,8 +70,10 @@ fn Course.move_on(self, now: Instant, seat: Seat) -> Instant? {
   proved require places(self, now), now.seat == seat
 
   mark = try Mark.of(now.mark + (try direction(now.leg)))
-  next_seat = seat_at(@rails, @roller, mark) else return @slip_through(now, mark)
-  @roll(now, seat, next_seat)
+  if seat_at(@rails, @roller, mark) is some(next_seat) { return @roll(now, seat, next_seat) }
+
+  // The rails past a short hole can be in its way.
+  if clears(@rails, @roller, mark, now.energy()) { @slip_through(now, mark) } else { none }
 }
 
 table direction(leg: Leg) -> Int? {

@@ -58,6 +58,19 @@ pub fn seat_at(rails: Rails, roller: Roller, mark: Mark) -> Seat? {
   best
 }
 
+// Whether the roller would be clear of the rails, with its axle over `mark` and at this height.
+pub fn clears(rails: Rails, roller: Roller, mark: Mark, height: Int) -> Bool {
+  claim result == every point in 0..=lane_length {
+    not cuts_into(rails, roller, mark, height, point)
+  }
+
+  for point in 0..=lane_length {
+    if resting_on(rails, roller, mark, point) is some(seat) and height < seat.height { return false }
+  }
+
+  true
+}
+
 // Pinching the rails, at any trestles, never lowers the roller or drops it. Pinching them all along
 // raises any roller but the log.
 pub proof fn narrow_gaps_raise_it(
