@@ -49,6 +49,14 @@ test "the slider goes to any time, and waits there" {
   expect clock(tab) == 11.2 and is_on(tab, "Side view") and tab.value("Time in the run") == "1000"
 }
 
+test "a run that's begun from the slider is shown from the side too" {
+  tab = open_page()
+  tab.type("Time in the run", "900")
+  tab.click("Carry on")
+  wait(6s)
+  expect is_on(tab, "Side view") and clock(tab) < 3.0
+}
+
 test "a hidden tab misses none of the run" {
   tab = open_page()
   tab.click("Let it roll")
