@@ -35,25 +35,44 @@ test "a pause stops the roller, but not the camera" {
 
 type Press = start | reset | look(Viewpoint) | seek(u8) | skip | toggle | wait(u8)
 
+fn press(edit reel: Reel, step: Press) {
+  match step {
+    :start => reel.start()
+    :reset => reel.reset()
+    :look(viewpoint) => reel.look_from(viewpoint)
+    :seek(tenths) => reel.seek(F64(tenths) / 10.0, 10.0)
+    :skip => reel.skip_to_end(10.0)
+    :toggle => reel.is_paused = not reel.is_paused
+    :wait(tenths) => play(edit reel, tenths)
+  }
+}
+
 test "whatever is pressed, the reel stays inside the run, and ends if it's left to play" (
   presses: List<Press>,
 ) {
   var reel = Reel {}
-  for press in presses {
-    match press {
-      :start => reel.start()
-      :reset => reel.reset()
-      :look(viewpoint) => reel.look_from(viewpoint)
-      :seek(tenths) => reel.seek(F64(tenths) / 10.0, 10.0)
-      :skip => reel.skip_to_end(10.0)
-      :toggle => reel.is_paused = not reel.is_paused
-      :wait(tenths) => play(edit reel, tenths)
-    }
-
+  for step in presses {
+    press(edit reel, step)
     expect 0.0 <= reel.seconds <= 10.0 and 0.0 <= reel.swing <= 1.0
   }
 
   reel.is_paused = false
   play(edit reel, 270)
   expect not reel.is_under_way() and not reel.is_swinging()
+}
+
+test "however a run is begun, it ends from the side, unless the farmer's view was picked" (
+  presses: List<Press>,
+) {
+  var reel = Reel {}, is_picked = false
+  for step in presses {
+    press(edit reel, step)
+    if step is :start | :reset { is_picked = false }
+    if step == :look(:farmer) { is_picked = true }
+  }
+
+  if is_picked or not reel.is_under_way() { return }
+  reel.is_paused = false
+  play(edit reel, 270)
+  expect reel.cue == :ended and reel.viewpoint == :side
 }
