@@ -38,8 +38,9 @@ pub fn Reel.look_from(edit self, viewpoint: Viewpoint) {
   if @cue is :wondering(_) { @cue = :ended }
 }
 
-// `length` is the run's, in seconds.
+// This begins a showing, if there isn't one. `length` is the run's, in seconds.
 pub fn Reel.seek(edit self, seconds: F64, length: F64) {
+  if @cue == :ready { @has_replay = @viewpoint == :farmer }
   @seconds = seconds.clamp(0.0, length)
   @cue = if @seconds == length { :ended } else { :rolling }
   @is_paused = true
