@@ -50,6 +50,13 @@ test "either rail spreads or pinches the gap, as far as its limit" {
   expect settings(tab, "gap") == "10 36 280 88 114 140 166 192"
 }
 
+// The far rail's handle is at 75.4, and the middle of the drawing at 94.
+test "a handle that's picked up by its inner edge can still be pinched all the way" {
+  tab = open_page()
+  pull_third(tab, "gap", 82.0, 98.0)
+  expect settings(tab, "gap") == "10 36 10 88 114 140 166 192"
+}
+
 test "a press that goes nowhere selects a trestle, and changes nothing" {
   tab = open_page()
   tab.click("Gap at trestle 6")
