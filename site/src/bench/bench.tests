@@ -57,6 +57,26 @@ test "a handle that's picked up by its inner edge can still be pinched all the w
   expect settings(tab, "gap") == "10 36 10 88 114 140 166 192"
 }
 
+// A rail that's taken past the middle, to a gap of less than nothing, becomes the other rail.
+test "wherever a gap's handle is picked up, it moves just as far as the pointer does" {
+  set_time_limit(120s)
+  tab = open_page()
+  for side in [-1.0, 1.0] {
+    for offset in [-15.0, -6.0, 0.0, 6.0, 15.0] {
+      from_y = 94.0 + side * 62.0 * 0.3 + offset
+      pull_third(tab, "gap", from_y, from_y)
+      for gap in [200, 40, 10, -40] {
+        point_at(tab, "gap", 152.0, from_y + side * F64(gap - 62) * 0.3)
+        expect (side, offset, settings(tab, "gap"))
+          == (side, offset, "10 36 {gap.abs()} 88 114 140 166 192")
+      }
+
+      tab.press("escape")
+      tab.pointer_up()
+    }
+  }
+}
+
 test "a press that goes nowhere selects a trestle, and changes nothing" {
   tab = open_page()
   tab.click("Gap at trestle 6")
