@@ -29,7 +29,7 @@ pub view Bench(dial: Dial) {
   fn follow(event: PointerEvent) {
     held = @grip else return
     if held.pointer != event.id { return }
-    workshop.drag(dial, held.index, held.setting + travel(dial, held.from_y, y_of(event)))
+    workshop.drag(dial, held.index, held.setting_at(dial, y_of(event)))
   }
 
   fn let_go(event: PointerEvent, is_canceled: Bool) {
@@ -75,11 +75,14 @@ table heading(dial: Dial) -> Str {
 
 fn y_of(event: PointerEvent) -> F64 { event.y * sheet.height / event.height }
 
-// How many centimeters a drag adds. For the gap, that's away from the middle on either side.
-fn travel(dial: Dial, from_y: F64, to_y: F64) -> Int {
+// The handle moves as far as the pointer has. A gap is its distance from the middle, on either
+// side.
+fn Grip.setting_at(self, dial: Dial, to_y: F64) -> Int {
+  moved = to_y - @from_y
+  side = 1.0.copysign(@from_y - sheet.middle)
   cm = match dial {
-    :height => (from_y - to_y) / sheet.units_per_height
-    :gap => ((to_y - sheet.middle).abs() - (from_y - sheet.middle).abs()) / sheet.units_per_gap
+    :height => F64(@setting) - moved / sheet.units_per_height
+    :gap => (F64(@setting) + side * moved / sheet.units_per_gap).abs()
   }
 
   cm.round().to_int_clamped(-1000, 1000)
