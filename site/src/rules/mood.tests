@@ -25,3 +25,8 @@ test "he isn't fooled by a roller that sticks, goes downhill, comes back or drop
   expect moods(Run(Rails([0; 8], [10, 280, 10, 10, 10, 10, 10, 10]), :cone))
     == [:waiting, :splashed]
 }
+
+test "he doesn't say that it's coming back, when it has coasted to a stop on the level" {
+  run = Run(Rails([0, -1, -1, -1, -1, -1, -1, -1], [100; 8]), :log)
+  expect run.last().mark == run.furthest().mark and moods(run) == [:waiting, :smug]
+}
