@@ -18,6 +18,11 @@ pub table Mood | remark: Str {
 }
 
 pub fn mood(run: Run, pose: Pose, is_released: Bool) -> Mood {
+  // He only says that it's coming back, or is in the brook, or got to the top, if that's so.
+  claim if result == :relieved { any now in run.instants { run.last().mark < now.mark } }
+  claim (result == :splashed) == (is_released and pose.now.seat is none)
+  claim if result == :converted { pose.now.mark == 700 and run.climb(pose.now) > 0 }
+
   if not is_released { return :scornful }
   if pose.now.seat is none { return :splashed }
   if run.ending() == :stuck { return :smug }
