@@ -19,7 +19,10 @@ pub table Mood | remark: Str {
 
 pub fn mood(run: Run, pose: Pose, is_released: Bool) -> Mood {
   // He only says that it's coming back, or is in the brook, or got to the top, if that's so.
-  claim if result == :relieved { any now in run.instants { run.last().mark < now.mark } }
+  claim if result == :relieved {
+    any now in run.instants { run.last().mark < now.mark }
+  }
+
   claim (result == :splashed) == (is_released and pose.now.seat is none)
   claim if result == :converted { pose.now.mark == 700 and run.climb(pose.now) > 0 }
 
@@ -29,7 +32,10 @@ pub fn mood(run: Run, pose: Pose, is_released: Bool) -> Mood {
 
   climb = centimeters(run.climb(pose.now))
   if pose.now.mark == lane_length and climb >= 3.0 { return :converted }
-  if pose.now.leg != :outward and run.ending() == :fell_short { return :relieved }
+  if pose.now.leg != :outward and run.ending() == :fell_short {
+    return if run.last().mark < run.furthest().mark { :relieved } else { :smug }
+  }
+
   by_climb(climb.floor().to_int_clamped())
 }
 
