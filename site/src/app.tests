@@ -21,6 +21,23 @@ test "the page fits a phone and a tablet" {
   }
 }
 
+// At this moment both heights are going down, and the speed has three digits.
+test "the gauges' longest figures don't run together, at any width" {
+  tab = open_page("/?rails=beacon.top.0_10.-30_10.-30_40.-30_100.10_60.40_140.55_149.30_280")
+  tab.click("Side view")
+  tab.type("Time in the run", "100")
+  wait(2500ms)
+  for width in [320, 340, 360, 390, 640, 700, 1030] {
+    tab.resize(width, 800)
+    expect not tab.overflows_horizontally(css(".gauges"))
+    boxes = List.filled_by(5, i => tab.bounding_box(css(".gauges dl > :nth-child({i + 1}) dd")))
+    for i in 1..5 {
+      (left, right) = (boxes[i - 1], boxes[i])
+      expect (width, right.x - (left.x + left.width) >= 3.0) == (width, true)
+    }
+  }
+}
+
 test "on a phone, letting it roll brings the picture back into sight" {
   tab = open_page()
   tab.resize(390, 700)
