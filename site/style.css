@@ -126,7 +126,7 @@ main { display: grid; }
 }
 
 .gauges.shown { visibility: visible; translate: 0; }
-.gauges dl { display: grid; flex: 1 1 480px; grid-template-columns: 6fr 7fr 6fr 5fr 4fr; margin: 0; }
+.gauges dl { display: grid; flex: 1 1 480px; grid-template-columns: 6fr 7fr 6fr 5fr 4fr; column-gap: 6px; margin: 0; }
 .gauges dt { color: #dcc9a8; font-size: 0.75rem; font-weight: 400; }
 .gauges dd { margin: 0; font-weight: 600; white-space: nowrap; }
 .gauges .true dd { color: #ff9ec6; }
@@ -362,9 +362,9 @@ main { display: grid; }
   .remark { bottom: 8px; left: calc(var(--size) * 205); max-width: 70%; }
   .remark::after { inset: 3px calc(100% - 1px) auto auto; clip-path: polygon(0 0, 100% 30%, 100% 100%); }
   .legend { font-size: 0.75rem; }
-  .gauges { padding: 5px 8px; font-size: 0.78rem; line-height: 1.25; }
+  .gauges { padding: 5px 8px; font-size: min(0.78rem, 3.3cqw); line-height: 1.25; }
   .gauges dl { grid-template-columns: 6.6fr 8.8fr 7.2fr 5.6fr 4.4fr; }
-  .gauges dt, .energy li { font-size: 0.68rem; }
+  .gauges dt, .energy li { font-size: min(0.68rem, 3cqw); white-space: nowrap; }
   .energy .bar { height: 7px; }
 }
 
