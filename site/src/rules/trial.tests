@@ -71,6 +71,31 @@ test "a brisk run needn't be lofty, nor a lofty one brisk" {
   expect earned(Trial(Lane.orchard.plan(), lofty_answer(:orchard))) == [:uphill, :lofty]
 }
 
+// The mill's posts ask for so much speed that its lofty answer is brisk as well.
+test "no lane's limit is so loose that the answer to its other rosette meets it" {
+  for lane in Lane.all {
+    expect (lane, Trial(lane.plan(), brisk_answer(lane)).earns(:lofty)) == (lane, false)
+    expect (lane, Trial(lane.plan(), lofty_answer(lane)).earns(:brisk)) == (lane, lane == :mill)
+  }
+}
+
+// These times are from a separate model, which takes steps of a millimeter and looks for the
+// contact every fifth of one. They're counted from 0.5 m, since a roller is let go from a balance
+// on the end of the rails, and a finer model lingers there longer.
+test "the time to a lane's last post is within 2% of a finer model's" {
+  for (lane, expected) in [
+    (Lane.orchard, 6.164),
+    (:gate, 8.421),
+    (:postman, 14.29),
+    (:beacon, 11.055),
+  ] {
+    trial = Trial(lane.plan(), brisk_answer(lane))
+    seconds =
+      (trial.seconds_at(trial.plan.posts.size - 1) else 0.0) - trial.run.instants[50].seconds
+    expect (lane, seconds.is_near(expected, 0.02 * expected)) == (lane, true)
+  }
+}
+
 fn on_orchard(heights: [Height; 8], gaps: [Gap; 8]) -> Trial {
   Trial(Lane.orchard.plan(), Layout { rails: Rails(heights, gaps) })
 }
