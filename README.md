@@ -16,6 +16,16 @@ each. Your rails and rosettes are kept in the browser, and a layout can be share
 
 It's written in Stet, whose pages are experimental. It has only been tried in Chromium.
 
+## Questions for the owner
+
+- **Should Undo outlast a change of lane, or a reload?** It doesn't, so **Start this lane over** is
+  final once you leave. Those rails could be set aside, as they are for a link.
+- **Should a friend's rails win you rosettes?** They do, even if you change nothing.
+- **Should a damaged save be announced, or partly kept?** One bad value makes the page start afresh
+  without a word. The old text stays in the browser's storage, as "uphill-notebook.unread".
+- **Should a roller bridge a short hole?** It drops as soon as the gap under its axle is too wide,
+  even if rails ahead or behind could hold it. It then falls through those rails.
+
 ## Where the brief was open
 
 - **The tips are blunt.** A roller that sank to a true point would spin there for ever, and never
@@ -25,10 +35,16 @@ It's written in Stet, whose pages are experimental. It has only been tried in Ch
   still score on the way back.
 - **The roller never slips or hops,** even over a crest that would throw a real one. It loses
   energy to rolling resistance, to the air, and to jolts where its contact jumps.
+- **It's let go from a balance on the end of the rails,** and gathers speed evenly over its first
+  centimeter. If that centimeter is over a hole, it tips in.
 - **A roller that turns back** is chocked where it next stops. One that drops falls straight down,
   and wins no rosette, whatever it had scored.
 - **A near miss never reads as a win.** A post's time is shown rounded up, and a climb rounded down.
 - **The first trestle's height is fixed,** since every climb is measured from it.
+- **A link doesn't cost you your own rails.** Its rails aren't saved until you work on them. Then
+  yours are set aside, and a button swaps through all that have been set aside on that lane.
+- **Tabs share one notebook.** When one changes a lane's rails, any other on that lane takes them up,
+  and drops its own run and Undo.
 
 ## The rules, and what's proved
 
@@ -58,8 +74,9 @@ what a step has to do.
 - **It turns the way that it rolls,** forward on its way out and backward on its way home, by the
   distance over its radius. (`laws.stet`)
 - **It drops through just where the gap under its axle exceeds its width.** It can't jump such a
-  place. It loses its travel there and keeps just the spin that it had, and then it only goes down,
-  until it's in the brook. (`seat.stet`, `laws.stet`, `run.stet`)
+  place, and gets to one only if it has the energy to clear the rails there. It loses its travel and
+  keeps just the spin that it had, and then it only goes down, until it's in the brook.
+  (`seat.stet`, `laws.stet`, `run.stet`)
 - **Each post scores at most once, and only in order.** It scores the first time that it's met
   after its turn has come. It's met just when the roller passes on rails as high as its ribbon, with
   any spin or speed that it asks for. (`posts.stet`)
@@ -74,6 +91,11 @@ what a step has to do.
   rails that are at least that far above the first trestle. Awarding a trial gives its lane just the
   rosettes that it earns, and neither that nor keeping a layout takes one away. (`trial.stet`,
   `notebook.stet`)
+- **Rails that are set aside stay in the notebook.** Setting aside and swapping lose no layout or
+  rosette, and nor does keeping or awarding touch those that are set aside. That the page sets yours
+  aside in time is only tested. (`notebook.stet`)
+- **The farmer only says that it's coming back if it does,** and that it has rolled uphill if it's
+  at the top of the lane, on rails higher than the first. (`mood.stet`)
 
 The proofs stop at the values in rules/. None covers a handler, a view, the canvas or the browser's
 storage, and none says that the code can't panic.
@@ -89,12 +111,16 @@ storage, and none says that the code can't panic.
 - That the laws are good physics. The roller's acceleration, its inertia and what a jolt costs are
   compared with textbook answers.
 - How long each step takes, which is what Brisk is judged on. It's only proved that time never runs
-  back. On generated rails, each rolling step's time is compared with its length and speed.
+  back. On generated rails, each rolling step's time is compared with its length and speed. From
+  half a meter on, four runs' times are within 2% of a separate, finer model's.
 - The exact shape of each profile, and that looking at the rails every millimeter would change the
-  roller's height by less than one.
-- Which gaps each lane fixes, and that all 24 rosettes can be won.
-- That the page runs the layout that it draws, which is checked after every event of every page
-  test, and that it awards rosettes when a run ends and not before.
+  roller's height by less than one. That leaves out the edge of a hole, where the rails end for the
+  roller at the last whole centimeter, and steep ones can leave it a centimeter too low.
+- Which gaps each lane fixes, that all 24 rosettes can be won, and that one known answer to Brisk
+  isn't Lofty, nor one to Lofty Brisk, except on Mill Rise.
+- That a run which is played to its end is shown from the side too, unless a view was picked.
+- That the page runs and keeps the layout that it draws, which is checked after every event of every
+  page test, and that it awards rosettes when a run ends and not before.
 - All that's shown, including the roller's place between two steps. Page tests read back the
   gauges, posts and verdicts, the two drawings, and the canvas's pixels for the path, the roller,
   its contact, the posts and the rails. They also try interrupted drags, two fingers, two tabs,
