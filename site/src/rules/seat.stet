@@ -60,12 +60,13 @@ pub fn seat_at(rails: Rails, roller: Roller, mark: Mark) -> Seat? {
 
 // Whether the roller would be clear of the rails, with its axle over `mark` and at this height.
 pub fn clears(rails: Rails, roller: Roller, mark: Mark, height: Int) -> Bool {
-  claim result == every point in 0..=lane_length {
-    not cuts_into(rails, roller, mark, height, point)
-  }
+  claim result
+    == every point in 0..=lane_length { not cuts_into(rails, roller, mark, height, point) }
 
   for point in 0..=lane_length {
-    if resting_on(rails, roller, mark, point) is some(seat) and height < seat.height { return false }
+    if resting_on(rails, roller, mark, point) is some(seat) and height < seat.height {
+      return false
+    }
   }
 
   true
