@@ -35,7 +35,7 @@ tested claim @trial.run.course.rails == @layout.rails and @trial.run.course.roll
 tested claim @trial.plan == @lane.plan()
 
 // They're also the ones that are saved, unless they're being dragged or are a link's.
-tested claim @is_dragging or @is_borrowing or @layout == @kept
+tested claim @is_dragging or @is_borrowing or @layout == saved.notebook.layout(@lane)
 
 pub fn open(next: Lane) {
   if next == @lane { return }
