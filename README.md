@@ -16,15 +16,28 @@ each. Your rails and rosettes are kept in the browser, and a layout can be share
 
 It's written in Stet, whose pages are experimental. It has only been tried in Chromium.
 
-## Questions for the owner
+## The lathe
 
-- **Should Undo outlast a change of lane, or a reload?** It doesn't, so **Start this lane over** is
-  final once you leave. Those rails could be set aside, as they are for a link.
-- **Should a friend's rails win you rosettes?** They do, even if you change nothing.
-- **Should a damaged save be announced, or partly kept?** One bad value makes the page start afresh
-  without a word. The old text stays in the browser's storage, as "uphill-notebook.unread".
-- **Should a roller bridge a short hole?** It drops as soon as the gap under its axle is too wide,
-  even if rails ahead or behind could hold it. It then falls through those rails.
+Choose **Your own**, the sixth roller, and a lathe opens to shape it on.
+
+- **The shape** is solid wood, and the same at both ends. It has a width and five radii, in whole
+  centimeters: at the waist, a quarter, a half and three quarters of the way out, and the tip. Its
+  outline runs straight between them.
+- **The limits.** The width is 100 to 260, the waist 30 to 75, and the tip at least 6. No radius is
+  larger than the one nearer the waist. It holds at most 1,100 liters of wood, which is shown
+  rounded up.
+- **A handle changes only its own setting.** Drag it, or use the arrow keys. It stops at the last
+  centimeter that keeps every limit, and the lathe says which limit stopped it.
+- **Start from** copies a stock roller, to the nearest centimeter with halves up, or your own roller
+  from another lane. If a lane has none of your own yet, choosing Your own copies the one in use.
+- **It rolls by the same rules** as the others, and wins the same rosettes. On a flat stretch of its
+  outline, pinching doesn't raise it. If it won't budge while it sits on one, the verdict says that
+  it can't sink there. Where two stretches meet, it counts as sitting on the outer one.
+- **It belongs to the lane,** as the rails do, and is saved, undone, set aside, swapped and followed
+  by other tabs along with them. It's kept while a stock roller is chosen, even by a link. **Start
+  this lane over** clears it.
+- **A link carries the roller in use,** as in `own_230_72_48_30_16_6`: the width, and then the radii
+  from the waist out. A link whose roller breaks a limit is refused whole.
 
 ## Where the brief was open
 
@@ -38,13 +51,21 @@ It's written in Stet, whose pages are experimental. It has only been tried in Ch
 - **It's let go from a balance on the end of the rails,** and gathers speed evenly over its first
   centimeter. If that centimeter is over a hole, it tips in.
 - **A roller that turns back** is chocked where it next stops. One that drops falls straight down,
-  and wins no rosette, whatever it had scored.
+  and wins no rosette, whatever it had scored. The water then settles. The verdict only suggests a
+  wider roller if there can be one, so never at 260 cm.
+- **A roller doesn't bridge a hole.** It drops as soon as the gap under its axle is too wide, even
+  if rails ahead or behind could hold it. It then falls through those rails.
 - **A near miss never reads as a win.** A post's time is shown rounded up, and a climb rounded down.
 - **The first trestle's height is fixed,** since every climb is measured from it.
 - **A link doesn't cost you your own rails.** Its rails aren't saved until you work on them. Then
   yours are set aside, and a button swaps through all that have been set aside on that lane.
 - **Tabs share one notebook.** When one changes a lane's rails, any other on that lane takes them up,
   and drops its own run and Undo.
+- **Undo ends at a change of lane, or a reload.** So **Start this lane over** is final once you
+  leave.
+- **A friend's rails win you rosettes,** even if you change nothing.
+- **A damaged save starts afresh.** One bad value is enough, and nothing is said. The old text stays
+  in the browser's storage, as "uphill-notebook.unread".
 
 ## The rules, and what's proved
 
