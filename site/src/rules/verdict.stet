@@ -2,6 +2,7 @@
 import ./instant { Instant }
 import ./posts { Demand, Post }
 import ./readings { climb_text, length_text, rise_text }
+import ./roller { widest }
 import ./trial { Trial }
 
 pub data Verdict { title: Text, detail: Text }
@@ -34,9 +35,15 @@ fn success(trial: Trial) -> Verdict {
 
 fn dropped(trial: Trial) -> Verdict {
   width = trial.run.course.roller.width
+  advice = if width < widest {
+    "Pinch the rails, or take a wider roller."
+  } else {
+    "Pinch the rails."
+  }
+
   Verdict {
     title: "Into the brook",
-    detail: "At {place(trial.run.last())} the gap is more than the roller's {width} cm. Pinch the rails, or take a wider roller.",
+    detail: "At {place(trial.run.last())} the gap is more than the roller's {width} cm. {advice}",
   }
 }
 

@@ -1,8 +1,15 @@
 import ./lanes { Lane, Layout }
+import ./link
 import ./rails { Rails }
 
 fn as_found(lane: Lane) -> Text {
   said = verdict(Trial(lane.plan(), lane.plan().start))
+  "{said.title}. {said.detail}"
+}
+
+fn on_link(text: Str) -> Text {
+  (lane, layout) = link.read(text) else panic("the link can't be read")
+  said = verdict(Trial(lane.plan(), layout))
   "{said.title}. {said.detail}"
 }
 
@@ -25,6 +32,12 @@ test "each way of ending is explained" {
 
   // The center has sunk 7.9 cm, of which 7.4 is left as motion, on a radius of 37.5.
   expect as_found(:mill) == "Post 1 didn't score. It needs 60 rpm, and the roller had 23 rpm."
+}
+
+test "a wider roller is only suggested if there is one" {
+  expect on_link("orchard.spindle.0_10.4_80.8_150.12_220.16_280.20_280.24_280.28_280")
+    == "Into the brook. At 3.67 m the gap is more than the roller's 260 cm. Pinch the rails."
+  expect as_found(:culvert).ends_with("200 cm. Pinch the rails, or take a wider roller.")
 }
 
 // It turns back at 6.84 m, where the rails are 24 + 0.84 × 19 = 39.96 cm up.
