@@ -42,7 +42,7 @@ fn judge() {
 }
 
 task play {
-  run while @reel.is_playing() or @reel.is_swinging()
+  run while @reel.is_playing() or @reel.is_swinging() or @reel.is_settling()
 
   var last_frame = await Window.next_frame()
   loop {

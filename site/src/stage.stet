@@ -47,6 +47,7 @@ fn paint(canvas: HTMLCanvasElement, width: Int, height: Int) {
     height: F64(height),
     seconds: show.reel.seconds,
     swing: show.reel.eased_swing(),
+    calm: show.reel.calm(show.length),
   }
 
   picture.paint(pen, workshop.trial, shot)

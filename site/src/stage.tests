@@ -1,5 +1,6 @@
 import test_tabs { BrowserTab, TestColor, css, wait }
 import ./helpers { open_lane, open_page, skip, text_of }
+import ./scene/brush { scatter }
 
 with test_tabs
 
@@ -129,4 +130,36 @@ test "the roller turns the way that it rolls, on rails that are drawn at their t
   red = color_at(tab, 0.61, 0.484)
   expect cream.r - cream.g < 50 and red.r - red.g > 70
   expect color_at(tab, 5.55, 0.192) == TestColor { r: 47, g: 58, b: 68, a: 255 }
+}
+
+// Counts the pale drops that are at the top of their flight, over a splash that's `x` meters along.
+fn drops_in_the_air(tab: BrowserTab, x: F64) -> Int {
+  [1, 2, 4, 5, 7, 8, 10, 11].count(i => {
+    aside = (0.45 + 0.55 * scatter(i)) * (if i % 2 == 0 { 1.0 } else { -1.0 })
+    color_at(tab, x + aside, -1.05 + scatter(i + 70) * aside.abs())
+      == TestColor { r: 228, g: 245, b: 251, a: 255 }
+  })
+}
+
+fn expect_water_to_settle(address: Str, x: F64) {
+  tab = open_page(address)
+  tab.click("Side view")
+  wait(2500ms)
+  tab.type("Time in the run", "990")
+  tab.set_frame_rate(60)
+  tab.click("Carry on")
+  wait(150ms)
+  expect tab.is_visible("Roll again") and drops_in_the_air(tab, x) > 4
+  wait(1s)
+  expect drops_in_the_air(tab, x) == 0
+  tab.type("Time in the run", "500")
+  tab.click("Skip to the end")
+  expect drops_in_the_air(tab, x) == 0
+}
+
+test "after a drop, the spray rises and then settles" {
+  expect_water_to_settle(
+    "/?rails=orchard.spindle.0_10.4_80.8_150.12_220.16_280.20_280.24_280.28_280",
+    3.67,
+  )
 }

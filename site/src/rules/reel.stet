@@ -6,6 +6,7 @@ pub type Cue = ready | rolling | wondering(seconds_left: F64) | rewinding | ende
 
 const wonder_seconds = 1.8
 const swing_seconds = 1.6
+const settle_seconds = 0.6
 
 pub data Reel {
   cue: Cue = :ready,
@@ -15,11 +16,18 @@ pub data Reel {
   swing: F64 = 0.0,  // The camera follows the viewpoint, from 0 for the farmer to 1 for the side.
   has_replay: Bool = false,  // The showing from the side is still to come.
   has_reached_end: Bool = false,
+  settling: F64 = 0.0,  // The water is at rest in this many seconds, once the run has played out.
 }
 
 pub fn Reel.is_under_way(self) -> Bool { @cue != :ready and @cue != :ended }
 pub fn Reel.is_playing(self) -> Bool { @is_under_way() and not @is_paused }
 pub fn Reel.is_swinging(self) -> Bool { @swing != @goal() }
+pub fn Reel.is_settling(self) -> Bool { @settling > 0.0 }
+
+// How far any spray has fallen back, from 0 until the run's end to 1 once the water is at rest.
+pub fn Reel.calm(self, length: F64) -> F64 {
+  if @seconds < length { 0.0 } else { 1.0 - @settling / settle_seconds }
+}
 
 // The camera starts and stops gently.
 pub fn Reel.eased_swing(self) -> F64 { @swing * @swing * (3.0 - 2.0 * @swing) }
@@ -44,6 +52,7 @@ pub fn Reel.seek(edit self, seconds: F64, length: F64) {
   @seconds = seconds.clamp(0.0, length)
   @cue = if @seconds == length { :ended } else { :rolling }
   @is_paused = true
+  @settling = 0.0
   if @cue == :ended { @has_reached_end = true }
 }
 
@@ -67,6 +76,7 @@ pub fn Reel.advance(edit self, elapsed: F64, pace: F64, length: F64) {
   swing_left = (@goal() - @swing).abs()
   step = min(elapsed / swing_seconds, swing_left)
   if step == swing_left { @finish_swing() } else { @swing += step.copysign(@goal() - @swing) }
+  @settling = max(@settling - elapsed, 0.0)
   if @is_paused { return }
 
   match @cue {
@@ -84,6 +94,7 @@ fn Reel.roll(edit self, seconds: F64, length: F64) {
   @seconds = min(@seconds + seconds, length)
   if @seconds < length { return }
   @has_reached_end = true
+  @settling = settle_seconds
   @cue = if @has_replay { :wondering(wonder_seconds) } else { :ended }
 }
 

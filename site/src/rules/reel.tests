@@ -33,6 +33,21 @@ test "a pause stops the roller, but not the camera" {
   expect reel.seconds == 4.0 and reel.swing == 1.0
 }
 
+test "the water settles after the run's end, even in a pause, and at once if you skip there" {
+  var reel = Reel {}
+  reel.start()
+  play(edit reel, 100)
+  expect reel.calm(10.0) == 0.0
+  play(edit reel, 4)
+  expect 0.0 < reel.calm(10.0) < 1.0
+
+  var skipped = copy reel
+  skipped.skip_to_end(10.0)
+  reel.is_paused = true
+  play(edit reel, 5)
+  expect reel.calm(10.0) == 1.0 and skipped.calm(10.0) == 1.0
+}
+
 type Press = start | reset | look(Viewpoint) | seek(u8) | skip | toggle | wait(u8)
 
 fn press(edit reel: Reel, step: Press) {
@@ -58,7 +73,7 @@ test "whatever is pressed, the reel stays inside the run, and ends if it's left 
 
   reel.is_paused = false
   play(edit reel, 270)
-  expect not reel.is_under_way() and not reel.is_swinging()
+  expect not reel.is_under_way() and not reel.is_swinging() and not reel.is_settling()
 }
 
 test "however a run is begun, it ends from the side, unless the farmer's view was picked" (

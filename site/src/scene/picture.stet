@@ -13,8 +13,8 @@ import ./sky
 import ./track
 import ./truth
 
-// `swing` is 0 for the farmer's view, and 1 for the side.
-pub data Shot { width: F64, height: F64, seconds: F64, swing: F64 }
+// `swing` is 0 for the farmer's view, and 1 for the side. `calm` is 1 once the water has settled.
+pub data Shot { width: F64, height: F64, seconds: F64, swing: F64, calm: F64 }
 
 pub fn paint(pen: CanvasRenderingContext2D, trial: Trial, shot: Shot) {
   pose = pose_at(trial.run, shot.seconds)
@@ -28,7 +28,7 @@ pub fn paint(pen: CanvasRenderingContext2D, trial: Trial, shot: Shot) {
   props.paint(brush, hill)
   truth.paint_haze(brush)
   markers.paint(brush, trial, hill, shot.seconds)
-  track.paint(brush, trial, pose)
+  track.paint(brush, trial, pose, shot.calm)
   land.paint_near_side(brush, hill)
   truth.paint(brush, trial.run, pose)
   farmer.paint(brush, bafflement(trial.run, pose), shot.seconds)

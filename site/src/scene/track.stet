@@ -17,7 +17,7 @@ const overhang = 30
 
 const rail_depth = 0.06
 
-pub fn paint(brush: Brush, trial: Trial, pose: Pose) {
+pub fn paint(brush: Brush, trial: Trial, pose: Pose, calm: F64) {
   roller = trial.run.course.roller
   paint_bale(brush, trial)
 
@@ -37,7 +37,7 @@ pub fn paint(brush: Brush, trial: Trial, pose: Pose) {
     }
   }
 
-  paint_splash(brush, pose, F64(roller.waist) / 100.0)
+  paint_splash(brush, pose, F64(roller.waist) / 100.0, calm)
 }
 
 // The top inner edge of a rail, which is what the roller touches. `side` is 1 for the near rail.
@@ -109,14 +109,14 @@ fn paint_bale(brush: Brush, trial: Trial) {
   }
 }
 
-// The spray rises as the roller goes into the brook.
-fn paint_splash(brush: Brush, pose: Pose, waist: F64) {
+// The spray rises as the roller goes into the brook, and then falls back.
+fn paint_splash(brush: Brush, pose: Pose, waist: F64, calm: F64) {
   depth = (water - (pose.y - waist)) / (waist / 2.0)
-  if depth <= 0.0 { return }
+  if depth <= 0.0 or calm >= 1.0 { return }
   brush.stand(Place { x: pose.x, y: water, z: 0.0 }, () => {
     for i in 0..36 {
       aside = (45.0 + 55.0 * scatter(i)) * (if i % 2 == 0 { 1.0 } else { -1.0 })
-      height = scatter(i + 70) * aside.abs() * depth
+      height = scatter(i + 70) * aside.abs() * depth * (1.0 - calm * calm)
       brush.disk(
         aside,
         -height,
