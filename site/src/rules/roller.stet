@@ -11,9 +11,6 @@ pub table Roller | title: Str    | width: Int | waist: Int | tip: Int {
   log            | "Honest log"  | 180        | 30         | 30
 }
 
-// No roller is wider than this many centimeters.
-pub const widest = 260
-
 // Fractions of a width or of a radius are in millionths.
 const whole = 1_000_000
 

@@ -2,7 +2,7 @@
 import ./instant { Instant }
 import ./posts { Demand, Post }
 import ./readings { climb_text, length_text, rise_text }
-import ./roller { widest }
+import ./shape { widest }
 import ./trial { Trial }
 
 pub data Verdict { title: Text, detail: Text }

@@ -1,0 +1,132 @@
+// The shape of a roller of your own, and the limits that it's turned within. All lengths are in
+// whole centimeters.
+
+pub const narrowest = 100
+pub const widest = 260
+pub const thinnest_waist = 30
+pub const fattest_waist = 75
+pub const thinnest_tip = 6
+pub const most_liters = 1100
+
+// The radii are at even steps from the waist to the tip. No Shape breaks a limit, however it's made
+// or read.
+pub data Shape { width: Int, radii: [Int; 5] } where broken_limit(width, radii) is none
+
+pub type Limit = narrow | wide | thin_waist | fat_waist | thin_tip | bulge | wood
+
+// Returns none if these sizes break a limit.
+pub fn Shape.of_sizes(width: Int, radii: [Int; 5]) -> Shape? {
+  claim (result is not none) == keeps_the_limits(width, radii)
+  claim if result is some(shape) { shape.width == width and shape.radii == radii }
+
+  if broken_limit(width, radii) is not none { return none }
+  Shape { width, radii }
+}
+
+// The wood comes last, since only sizes that are in range can be multiplied safely.
+fn broken_limit(width: Int, radii: [Int; 5]) -> Limit? {
+  if width < narrowest { return :narrow }
+  if width > widest { return :wide }
+  if radii[0] < thinnest_waist { return :thin_waist }
+  if radii[0] > fattest_waist { return :fat_waist }
+  if radii[4] < thinnest_tip { return :thin_tip }
+  if not (radii[0] >= radii[1] >= radii[2] >= radii[3] >= radii[4]) { return :bulge }
+  if liters_in(width, radii) > most_liters { :wood } else { none }
+}
+
+// The wood that it takes, rounded up.
+pub fn Shape.liters(self) -> Int {
+  claim 0 < result <= 1100
+
+  liters_in(@width, @radii)
+}
+
+// Each stretch is a cone with its point cut off, an eighth of the width long, and there's one at
+// each end. Nine places of pi are enough to round every shape as pi itself would.
+fn liters_in(width: Int, radii: [Int; 5]) -> Int {
+  (width * sum_stretches(radii, squares) * 3_141_592_654).ceil_div(12_000 * 1_000_000_000)
+}
+
+fn sum_stretches(radii: [Int; 5], f: fn(Int, Int) -> Int) -> Int {
+  f(radii[0], radii[1]) + f(radii[1], radii[2]) + f(radii[2], radii[3]) + f(radii[3], radii[4])
+}
+
+// Three times the mean square of a radius that runs straight from `a` to `b`.
+fn squares(a: Int, b: Int) -> Int { a * a + a * b + b * b }
+
+// The six things that the lathe sets.
+pub table Setting | title: Str {
+  width           | "Width"
+  waist           | "Waist"
+  quarter         | "Quarter"
+  half            | "Half"
+  three_quarters  | "Three quarters"
+  tip             | "Tip"
+}
+
+pub fn Shape.size(self, setting: Setting) -> Int {
+  if setting == :width { @width } else { @radii[Int(setting) - 1] }
+}
+
+// Takes one setting toward `cm`, as far as it can go. Returns the limit that stopped it short.
+pub fn Shape.turn(edit self, setting: Setting, cm: Int) -> Limit? {
+  claim terminates
+  claim every other: Setting { other == setting or @size(other) == old @size(other) }
+  claim (result is none) == (@size(setting) == cm)
+  claim min(old @size(setting), cm) <= @size(setting) <= max(old @size(setting), cm)
+
+  // One more centimeter would have broken that very limit.
+  claim if result is some(limit) {
+    (width, radii) = @moved(setting, if cm > @size(setting) { 1 } else { -1 })
+    breaks(width, radii, limit)
+  }
+
+  while @size(setting) != cm {
+    decreases (cm - @size(setting)).abs()
+
+    (width, radii) = @moved(setting, if cm > @size(setting) { 1 } else { -1 })
+    self = Shape.of_sizes(width, radii) else return broken_limit(width, radii)
+  }
+
+  none
+}
+
+// Its sizes, with one of them changed.
+fn Shape.moved(self, setting: Setting, cm: Int) -> (Int, [Int; 5]) {
+  require -1 <= cm <= 1
+  claim result.0 == @width + (if setting == :width { cm } else { 0 })
+  claim every i in 0..5 {
+    result.1[i] == @radii[i] + (if Int(setting) == i + 1 { cm } else { 0 })
+  }
+
+  var radii = @radii
+  if setting == :width { return (@width + cm, radii) }
+  radii[Int(setting) - 1] += cm
+  (@width, radii)
+}
+
+// The limits as the player is told them. They give their own figures, so that a slip in the code
+// can't change them too.
+spec fn keeps_the_limits(width: Int, radii: [Int; 5]) -> Bool {
+  every limit: Limit { not breaks(width, radii, limit) }
+}
+
+spec fn breaks(width: Int, radii: [Int; 5], limit: Limit) -> Bool {
+  [a, b, c, d, e] = radii
+  match limit {
+    :narrow => width < 100
+    :wide => width > 260
+    :thin_waist => a < 30
+    :fat_waist => a > 75
+    :thin_tip => e < 6
+    :bulge => b > a or c > b or d > c or e > d
+
+    // The volume is π/12 of this product, so 1,100 liters is 4,201,690.5 of it.
+    :wood => width * (a * a + 2 * (b * b + c * c + d * d) + e * e + a * b + b * c + c * d + d * e)
+      > 4_201_690
+  }
+}
+
+pub proof fn every_shape_keeps_the_limits(shape: Shape) {
+  claim keeps_the_limits(shape.width, shape.radii)
+}
