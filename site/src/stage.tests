@@ -163,3 +163,10 @@ test "after a drop, the spray rises and then settles" {
     3.67,
   )
 }
+
+test "so it does when a roller of your own drops" {
+  expect_water_to_settle(
+    "/?rails=culvert.own_229_72_48_30_16_6.0_10.4_50.10_100.18_160.26_230.28_190.30_190.32_190",
+    3.99,
+  )
+}

@@ -60,7 +60,7 @@ fn center_line(rails: Rails, roller: Roller) -> List<List<(F64, F64)>> {
 pub view GapDrawing() {
   live roller = workshop.layout.roller
   live trestles = workshop.layout.rails.trestles
-  live reach = gap_y(F64(@roller.width), -1.0)
+  live reach = gap_y(F64(@roller.width()), -1.0)
 
   <rect class="forbidden" x="0" y="0" width={sheet.width} height={@reach}/>
   <rect
@@ -71,10 +71,10 @@ pub view GapDrawing() {
     height={@reach}
   />
   <text class="warning" x="6" y={@reach - 5.0} style.text-anchor="start">
-    "Past {@roller.width} cm, the roller drops through"
+    "Past {@roller.width()} cm, the roller drops through"
   </text>
   for side in [-1.0, 1.0] key side.to_int_clamped() {
-    y = gap_y(F64(@roller.width), side)
+    y = gap_y(F64(@roller.width()), side)
     <line class="limit" x1="0" x2={sheet.width} y1={y} y2={y}/>
     <polyline
       class="rail"

@@ -1,7 +1,7 @@
 // The choice of roller, and a drawing from the end of the lane of how it sits on the rails.
 import ../bench/sheet { points }
 import ../rules/rails { trestle_spacing }
-import ../rules/roller { Roller }
+import ../rules/roller { Roller, stock }
 import ../rules/seat { seat_at }
 import ../rules/units { centimeters }
 import ../show
@@ -13,19 +13,20 @@ table character(roller: Roller) -> Str {
   :top     => "It has the most height to give, but it's narrow."
   :spindle => "It's slim, but it spans the widest gaps."
   :log     => "It never sinks, so it only rolls downhill."
+  :own(_)  => "It sinks where it tapers, and not where it's flat."
 }
 
 pub view Rollers() {
   live chosen = workshop.layout.roller
 
   <section class="rollers">
-    <h3>{@chosen.title} <small>"{@chosen.width} cm wide"</small></h3>
+    <h3>{@chosen.title()} <small>"{@chosen.width()} cm wide"</small></h3>
     <div class="choices" role="group" aria-label="Roller">
-      for roller in Roller.all {
+      for roller in stock key roller.title() {
         <button
           class="plain"
-          aria-label={roller.title}
-          data-tip={roller.title}
+          aria-label={roller.title()}
+          data-tip={roller.title()}
           aria-pressed={roller == @chosen}
           on.click={workshop.choose_roller(roller)}
         >
@@ -59,8 +60,8 @@ view EndView() {
       <polygon points={points(@layout.roller.outline())}/>
       <line
         class="axle"
-        x1={F64(-@layout.roller.width) / 2.0}
-        x2={F64(@layout.roller.width) / 2.0}
+        x1={F64(-@layout.roller.width()) / 2.0}
+        x2={F64(@layout.roller.width()) / 2.0}
       />
       for side in [-1, 1] {
         x = F64(side) * @half_gap

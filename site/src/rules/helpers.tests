@@ -1,4 +1,5 @@
-// Few random numbers keep every limit, so tests draw a wish, and turn a shape as near it as they can.
+// Few random numbers keep every limit, so tests draw a wish, and turn a shape as near it as they
+// can.
 import ./shape { Setting, Shape }
 
 type Width = Int where 100 <= it <= 260

@@ -51,7 +51,7 @@ pub spec fn leads(course: Course, before: Instant, after: Instant) -> Bool {
 
 // A run goes on until the roller is in the brook, or is at rest and held there.
 pub spec fn is_over(course: Course, now: Instant) -> Bool {
-  is_afloat = now.height <= (-105 + course.roller.waist / 2) * 10_000
+  is_afloat = now.height <= (-105 + course.roller.waist() / 2) * 10_000
   if now.seat is none { is_afloat } else { now.motion == 0 and is_held(course, now) }
 }
 

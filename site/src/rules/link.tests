@@ -1,3 +1,5 @@
+import ./helpers { Wish }
+
 test "a link gives back the lane and the layout" (lane: Lane, layout: Layout) {
   expect read(write(lane, layout)) == some((lane, lane.plan().admit(layout)))
 }
@@ -10,5 +12,29 @@ test "a damaged link is refused" {
     (".32_185", ""),
   ] {
     expect read(good.replace(from, to)) is none
+  }
+}
+
+const culvert = "culvert.own_230_72_48_30_16_6.0_10.4_50.10_100.18_160.26_230.28_190.30_190.32_190"
+
+test "a link carries a roller of your own" (lane: Lane, wish: Wish) {
+  layout = Layout { ..lane.plan().start, roller: :own(wish.shape()) }
+  expect read(write(lane, layout)) == some((lane, layout))
+}
+
+test "its width comes first, and then its radii from the waist out" {
+  (lane, layout) = read(culvert) else panic("the link can't be read")
+  expect layout.roller == :own(Shape { width: 230, radii: [72, 48, 30, 16, 6] })
+  expect write(lane, layout) == culvert
+}
+
+test "a link is refused whole if its roller breaks a limit, or is damaged" {
+  for roller in [
+    "own_240_72_48_30_16_6", "own_200_60_34_47_20_7", "own_200_29_20_15_10_6",
+    "own_200_60_47_34_20_5", "own_99_60_47_34_20_7", "own_200_60_47_34_20", "own", "own_",
+    "own_261_30_6_6_6_6", "own_100_76_6_6_6_6", "own_200_60_47_34_20_7_7", "own_200_60_47_x_20_7",
+    "own_200_60_9223372036854775807_34_20_7", "cone_200_60_47_34_20_7",
+  ] {
+    expect (roller, read(culvert.replace("own_230_72_48_30_16_6", roller))) == (roller, none)
   }
 }

@@ -43,7 +43,7 @@ pub fn Course.release(self) -> Instant {
   claim result.leg == :outward and result.seconds == 0.0
 
   seat = seat_at(@rails, @roller, 0)
-  height = seat?.height else (@rails.height_at(0) + @roller.tip * microns_per_cm)
+  height = seat?.height else (@rails.height_at(0) + @roller.tip() * microns_per_cm)
   Instant { mark: 0, height, seat }
 }
 
@@ -62,7 +62,7 @@ pub fn Course.after(self, now: Instant) -> Instant? {
 }
 
 pub fn Course.is_afloat(self, now: Instant) -> Bool {
-  now.height <= (water_level + @roller.waist / 2) * microns_per_cm
+  now.height <= (water_level + @roller.waist() / 2) * microns_per_cm
 }
 
 // Returns none if the roller can't reach the next mark.

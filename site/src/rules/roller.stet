@@ -1,72 +1,111 @@
 // The rollers. Each is solid wood, turned on a lathe, and the same at both ends.
+import ./shape { Shape }
 import ./units { centimeters, meters, microns_per_cm }
+
+pub type Roller = cone | lemon | top | spindle | log | own(Shape)
+
+pub const stock: List<Roller> = [:cone, :lemon, :top, :spindle, :log]
 
 // The width is from tip to tip, and `waist` and `tip` are radii. All are in centimeters. The tips
 // are blunt, since a roller that sank to a true point would spin there and never arrive anywhere.
-pub table Roller | title: Str    | width: Int | waist: Int | tip: Int {
-  cone           | "Double cone" | 200        | 60         | 7
-  lemon          | "Lemon"       | 190        | 56         | 9
-  top            | "Humming top" | 150        | 75         | 6
-  spindle        | "Spindle"     | 260        | 48         | 8
-  log            | "Honest log"  | 180        | 30         | 30
+data Sizes { width: Int, waist: Int, tip: Int }
+
+table sizes(roller: Roller) -> Sizes {
+  :cone       => Sizes { width: 200, waist: 60, tip: 7 }
+  :lemon      => Sizes { width: 190, waist: 56, tip: 9 }
+  :top        => Sizes { width: 150, waist: 75, tip: 6 }
+  :spindle    => Sizes { width: 260, waist: 48, tip: 8 }
+  :log        => Sizes { width: 180, waist: 30, tip: 30 }
+  :own(shape) => Sizes { width: shape.width, waist: shape.radii[0], tip: shape.radii[4] }
+}
+
+pub fn Roller.width(self) -> Int { sizes(self).width }
+pub fn Roller.waist(self) -> Int { sizes(self).waist }
+pub fn Roller.tip(self) -> Int { sizes(self).tip }
+
+pub fn Roller.title(self) -> Str {
+  match self {
+    :cone => "Double cone"
+    :lemon => "Lemon"
+    :top => "Humming top"
+    :spindle => "Spindle"
+    :log => "Honest log"
+    :own(_) => "Your own"
+  }
 }
 
 // Fractions of a width or of a radius are in millionths.
 const whole = 1_000_000
 
 // Whether the roller reaches both rails when they're this many micrometers apart.
-pub fn Roller.spans(self, gap: Int) -> Bool { gap <= @width * microns_per_cm }
+pub fn Roller.spans(self, gap: Int) -> Bool { gap <= @width() * microns_per_cm }
 
 // The radius of the two circles on the roller that are `gap` apart. Both are in micrometers.
 pub fn Roller.radius_at(self, gap: Int) -> Int {
-  require 0 <= gap <= @width * microns_per_cm
-  claim @tip * microns_per_cm <= result <= @waist * microns_per_cm
+  require 0 <= gap <= @width() * microns_per_cm
+  claim @tip() * microns_per_cm <= result <= @waist() * microns_per_cm
 
-  outward = gap * (whole / microns_per_cm) / @width
-  @tip * microns_per_cm + (@waist - @tip) * @fullness(outward) / (whole / microns_per_cm)
+  if self is :own(shape) { return shape.radius_at(gap) }
+  outward = gap * (whole / microns_per_cm) / @width()
+  @tip() * microns_per_cm + (@waist() - @tip()) * @fullness(outward) / (whole / microns_per_cm)
 }
 
-// The profile: how much of the waist's bulge is left, part of the way out to a tip.
+// A stock profile: how much of the waist's bulge is left, part of the way out to a tip.
 fn Roller.fullness(self, outward: Int) -> Int {
-  require 0 <= outward <= whole
+  require self is not :own(_), 0 <= outward <= whole
   claim 0 <= result <= whole
 
   left = whole - outward
   match self {
-    :cone | :spindle | :log => left
     :lemon => whole - outward * outward / whole
     :top => (left + 2 * left * left / whole) / 3
+    else => left
   }
 }
 
+// Whether rails that are `gap` apart meet a flat stretch of its outline.
+pub fn Roller.is_flat_at(self, gap: Int) -> Bool {
+  require 0 <= gap <= @width() * microns_per_cm
+  claim self is :own(_) or result == (self == :log)
+
+  if self is :own(shape) { shape.is_flat_at(gap) } else { self == :log }
+}
+
 pub proof fn wider_rails_never_meet_a_fatter_part(roller: Roller, narrow: Int, wide: Int) {
-  require 0 <= narrow <= wide <= roller.width * microns_per_cm
+  require 0 <= narrow <= wide <= roller.width() * microns_per_cm
   claim roller.radius_at(wide) <= roller.radius_at(narrow)
 }
 
-// Only the log is as fat all the way along.
+// Only a flat stretch is as fat all the way along.
 pub proof fn a_centimeter_wider_meets_a_thinner_part(roller: Roller, narrow: Int, wide: Int) {
-  require roller != :log,
-    100_000 <= narrow,
-    narrow + 10_000 <= wide <= roller.width * microns_per_cm
+  require 100_000 <= narrow, narrow + 10_000 <= wide <= roller.width() * microns_per_cm
+  require not roller.is_flat_at(narrow)
   claim roller.radius_at(wide) < roller.radius_at(narrow)
 
+  if roller is :own(_) { return }
+
   // Even on the widest roller, a centimeter is over a 300th of the way out.
-  (near, far) = (narrow * 100 / roller.width, wide * 100 / roller.width)
+  (near, far) = (narrow * 100 / roller.width(), wide * 100 / roller.width())
   profiles_fall_away(roller, near, far)
 }
 
 proof fn profiles_fall_away(roller: Roller, near: Int, far: Int) {
-  require 33_000 <= near, near + 3_300 <= far <= whole
+  require roller is not :own(_), 33_000 <= near, near + 3_300 <= far <= whole
   claim roller.fullness(far) + 100 <= roller.fullness(near)
 
   prove (whole - far) * (whole - far) <= (whole - near) * (whole - near)
 }
 
+// It's drawn in this many straight pieces from its waist to a tip. One of your own needs a multiple
+// of four, or its corners would be cut off.
+pub fn Roller.pieces(self) -> Int {
+  if self is :own(_) { 12 } else { 10 }
+}
+
 // The outline that the lathe leaves, in centimeters along the axle and away from it.
 pub fn Roller.outline(self) -> List<(F64, F64)> {
-  half = List.filled_by(21, i => {
-    gap = @width * microns_per_cm * (i - 10) / 10
+  half = List.filled_by(2 * @pieces() + 1, i => {
+    gap = @width() * microns_per_cm * (i - @pieces()) / @pieces()
     (centimeters(gap) / 2.0, centimeters(@radius_at(gap.abs())))
   })
 
@@ -78,16 +117,19 @@ pub fn Roller.outline(self) -> List<(F64, F64)> {
 pub type Gyration = F64 where 0.1 <= it <= 1.0
 
 // These are worked out by the build, which fails if one is out of range.
-const gyrations: List<Gyration> = Roller.all.map(roller => Gyration(roller.sum_disks()))
+const gyrations: List<Gyration> = stock.map(roller => Gyration(roller.sum_disks()))
 
-pub fn Roller.gyration(self) -> Gyration { gyrations[Int(self)] }
+pub fn Roller.gyration(self) -> Gyration {
+  if self is :own(shape) { return Gyration(shape.squared_gyration().sqrt() / 100.0) }
+  gyrations[stock.find(self) else panic("every other roller is in stock")]
+}
 
 // Finds the radius of gyration from a stack of thin disks.
 fn Roller.sum_disks(self) -> F64 {
   disks = 100
   var mass = 0.0, inertia = 0.0
   for disk in 0..disks {
-    radius = meters(@radius_at(@width * microns_per_cm * (2 * disk + 1) / (2 * disks)))
+    radius = meters(@radius_at(@width() * microns_per_cm * (2 * disk + 1) / (2 * disks)))
     mass += radius.powi(2)
     inertia += radius.powi(4) / 2.0
   }

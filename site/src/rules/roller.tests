@@ -1,6 +1,8 @@
+import ./helpers { Wish }
+
 test "each profile runs from its waist to its tip" (roller: Roller) {
-  expect roller.radius_at(0) == roller.waist * 10_000
-  expect roller.radius_at(roller.width * 10_000) == roller.tip * 10_000
+  expect roller.radius_at(0) == roller.waist() * 10_000
+  expect roller.radius_at(roller.width() * 10_000) == roller.tip() * 10_000
 }
 
 test "halfway out, the cone is straight, the lemon bulges and the top is hollow" {
@@ -30,4 +32,30 @@ test "every radius of gyration is in the range that the proof about speed and sp
   roller: Roller,
 ) {
   expect 0.1 <= roller.gyration() <= 1.0
+}
+
+const stepped = Roller.own(Shape { width: 200, radii: [60, 60, 34, 10, 10] })
+
+test "a roller of your own runs straight between its five radii" {
+  expect [0, 25, 50, 75, 100, 110, 150, 200].map(cm => stepped.radius_at(cm * 10_000))
+    == [600_000, 600_000, 600_000, 470_000, 340_000, 292_000, 100_000, 100_000]
+}
+
+test "where two stretches meet, it's on the outer one" {
+  expect [49, 50, 149, 150, 200].map(cm => stepped.is_flat_at(cm * 10_000))
+    == [true, false, false, true, true]
+}
+
+test "its outline has a corner at each of its radii" (wish: Wish) {
+  shape = wish.shape()
+  outline = Roller.own(shape).outline()
+  for i in -4..=4 {
+    (along, radius) = (F64(shape.width * i) / 8.0, F64(shape.radii[i.abs()]))
+    expect outline.has((along, radius)) and outline.has((along, -radius))
+  }
+}
+
+test "its radius of gyration is that of a stack of thin disks" (wish: Wish) {
+  roller = Roller.own(wish.shape())
+  expect roller.gyration().is_near(roller.sum_disks(), 2e-4)
 }

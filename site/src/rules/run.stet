@@ -81,7 +81,7 @@ pub type Ending = arrived | dropped | stuck | fell_short
 pub fn Run.ending(self) -> Ending {
   claim (result == :dropped) == any now in @instants { now.seat is none }
   claim (result == :dropped)
-    == (@course.rails.gap_at(@last().mark) > @course.roller.width * microns_per_cm)
+    == (@course.rails.gap_at(@last().mark) > @course.roller.width() * microns_per_cm)
   claim (result == :arrived) == any now in @instants { now.mark == 700 and now.seat is not none }
   claim (result == :stuck) == every now in @instants { now.mark == 0 and now.seat is not none }
 
@@ -110,7 +110,7 @@ pub proof fn time_never_runs_back(run: Run, earlier: Int, later: Int) {
 // No run gets past a place where the rails are too far apart.
 pub proof fn never_crosses_a_hole(run: Run, hole: Mark, index: Int) {
   require 0 <= index < run.instants.size
-  require run.course.rails.gap_at(hole) > run.course.roller.width * microns_per_cm
+  require run.course.rails.gap_at(hole) > run.course.roller.width() * microns_per_cm
   claim run.instants[index].mark <= hole
 
   if index > 0 { never_crosses_a_hole(run, hole, index - 1) }
@@ -142,8 +142,8 @@ pub proof fn rolls_without_slipping(run: Run, index: Int) {
 }
 
 // Take two instants at which one roller is moving, in the same run or in two. Where it touches
-// wider rails, no less of its motion is spin. If they're a centimeter wider, more is, but for the
-// log.
+// wider rails, no less of its motion is spin. If they're a centimeter wider, more is, unless the
+// narrower ones met a flat stretch, as they always do on the log.
 pub proof fn wide_gaps_trade_travel_for_spin(
   one: Course,
   narrow: Instant,
@@ -155,13 +155,15 @@ pub proof fn wide_gaps_trade_travel_for_spin(
   claim if narrow.seat is some(fat) and wide.seat is some(thin) {
     wider = other.rails.gap_at(thin.contact) - one.rails.gap_at(fat.contact)
     (wider < 0 or wide.spin_share >= narrow.spin_share)
-      and (wider < 10_000 or one.roller == :log or wide.spin_share > narrow.spin_share)
+      and (wider < 10_000
+        or one.roller.is_flat_at(one.rails.gap_at(fat.contact))
+        or wide.spin_share > narrow.spin_share)
   }
 
   (some(fat), some(thin)) = (narrow.seat, wide.seat) else return
   (near, far) = (one.rails.gap_at(fat.contact), other.rails.gap_at(thin.contact))
   if near <= far { wider_rails_never_meet_a_fatter_part(one.roller, near, far) }
-  if near + 10_000 <= far and one.roller != :log {
+  if near + 10_000 <= far and not one.roller.is_flat_at(near) {
     a_centimeter_wider_meets_a_thinner_part(one.roller, near, far)
   }
 

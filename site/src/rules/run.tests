@@ -1,6 +1,8 @@
+import ./helpers { Wish }
 import ./instant { gravity }
 import ./motion { water_level }
 import ./rails { Height }
+import ./shape { Shape }
 import ./units { meters }
 
 fn uphill() -> Rails {
@@ -120,6 +122,22 @@ test "any run rolls without slipping, in time, and never gains energy" (
   is_launched: Bool,
 ) {
   set_time_limit(120s)
+  expect_a_fair_run(rails, roller, is_launched)
+}
+
+test "so does any run of a roller of your own" (rails: Rails, wish: Wish, is_launched: Bool) {
+  set_time_limit(120s)
+  expect_a_fair_run(rails, :own(wish.shape()), is_launched)
+}
+
+test "a log of your own runs just as the stock one does" {
+  rails = Rails([0, -10, -10, 5, 5, 5, 5, 5], [100; 8])
+  own = Run(rails, :own(Shape { width: 180, radii: [30; 5] }))
+  expect own.instants.size == Run(rails, :log).instants.size
+  expect own.seconds().is_near(Run(rails, :log).seconds(), 1e-6)
+}
+
+fn expect_a_fair_run(rails: Rails, roller: Roller, is_launched: Bool) {
   var tried = rails
   if is_launched {
     tried.trestles[0].height = 80
@@ -133,7 +151,7 @@ test "any run rolls without slipping, in time, and never gains energy" (
     expect measured_energy(run, now) <= measured_energy(run, before) + 1e-12
     seat = now.seat else continue
     expect now.speed().is_near(now.spin(run.course.gyration) * meters(seat.radius), 1e-9)
-    expect now.height - roller.waist * 10_000 > water_level * 10_000
+    expect now.height - roller.waist() * 10_000 > water_level * 10_000
     if now.mark == before.mark { continue }
 
     // The clock and the drawn angle agree with the speed and the radius, whichever way it goes.

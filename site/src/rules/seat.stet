@@ -39,14 +39,14 @@ proof fn spoke_is_a_radius(radius: Int, ahead: Int) {
 
 // Returns none where the roller drops through.
 pub fn seat_at(rails: Rails, roller: Roller, mark: Mark) -> Seat? {
-  claim (result is none) == (rails.gap_at(mark) > roller.width * microns_per_cm)
+  claim (result is none) == (rails.gap_at(mark) > roller.width() * microns_per_cm)
   claim if result is some(seat) { seat.mark == mark and touches(rails, roller, seat) }
   claim if result is some(seat) {
     every point in 0..=lane_length { not cuts_into(rails, roller, mark, seat.height, point) }
   }
 
   var best = try resting_on(rails, roller, mark, mark)
-  for point in max(mark - roller.waist, 0)..=min(mark + roller.waist, lane_length) {
+  for point in max(mark - roller.waist(), 0)..=min(mark + roller.waist(), lane_length) {
     // The best seat so far rests on one point, and clears all those that have been tried.
     invariant best.mark == mark and touches(rails, roller, best)
     invariant every done in 0..point { not cuts_into(rails, roller, mark, best.height, done) }
@@ -73,7 +73,7 @@ pub fn clears(rails: Rails, roller: Roller, mark: Mark, height: Int) -> Bool {
 }
 
 // Pinching the rails, at any trestles, never lowers the roller or drops it. Pinching them all along
-// raises any roller but the log.
+// raises it, unless that leaves it on a flat stretch, as it always does the log.
 pub proof fn narrow_gaps_raise_it(
   narrow: Rails,
   wide: Rails,
@@ -85,7 +85,7 @@ pub proof fn narrow_gaps_raise_it(
   claim if seat_at(wide, roller, mark) is some(low) {
     seat_at(narrow, roller, mark) is some(high)
       and high.height >= low.height
-      and (cm == 0 or roller == :log or high.height > low.height)
+      and (cm == 0 or roller.is_flat_at(narrow.gap_at(low.contact)) or high.height > low.height)
   }
 
   low = seat_at(wide, roller, mark) else return
@@ -94,7 +94,9 @@ pub proof fn narrow_gaps_raise_it(
   high = seat_at(narrow, roller, mark) else return
   (near, far) = (narrow.gap_at(low.contact), wide.gap_at(low.contact))
   wider_rails_never_meet_a_fatter_part(roller, near, far)
-  if cm > 0 and roller != :log { a_centimeter_wider_meets_a_thinner_part(roller, near, far) }
+  if cm > 0 and not roller.is_flat_at(near) {
+    a_centimeter_wider_meets_a_thinner_part(roller, near, far)
+  }
 
   // The point that held it on the wide rails would cut into it, were it any lower.
   prove not cuts_into(narrow, roller, mark, high.height, low.contact)
@@ -126,7 +128,7 @@ fn resting_on(rails: Rails, roller: Roller, mark: Mark, point: Mark) -> Seat? {
   }
 
   claim if point == mark {
-    (result is none) == (rails.gap_at(mark) > roller.width * microns_per_cm)
+    (result is none) == (rails.gap_at(mark) > roller.width() * microns_per_cm)
   }
 
   claim every height: Int {
@@ -152,7 +154,7 @@ pub spec fn touches(rails: Rails, roller: Roller, seat: Seat) -> Bool {
   across = (seat.contact - seat.mark) * microns_per_cm
   up = seat.height - rails.height_at(seat.contact)
 
-  gap <= roller.width * microns_per_cm
+  gap <= roller.width() * microns_per_cm
     and seat.radius == roller.radius_at(gap)
     and up >= 0
     and across * across + up * up <= seat.radius * seat.radius
@@ -162,7 +164,7 @@ pub spec fn touches(rails: Rails, roller: Roller, seat: Seat) -> Bool {
 // This point of the rails is a micrometer or more inside the roller, or is over it.
 pub spec fn cuts_into(rails: Rails, roller: Roller, mark: Mark, height: Int, point: Mark) -> Bool {
   gap = rails.gap_at(point)
-  if gap > roller.width * microns_per_cm { return false }
+  if gap > roller.width() * microns_per_cm { return false }
   radius = roller.radius_at(gap)
   across = (point - mark) * microns_per_cm
   up = height + 1 - rails.height_at(point)

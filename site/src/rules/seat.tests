@@ -1,3 +1,6 @@
+import ./helpers { Wish }
+import ./shape { Shape }
+
 fn seated(rails: Rails, roller: Roller, mark: Mark) -> Seat {
   seat_at(rails, roller, mark) else panic("it dropped through")
 }
@@ -30,15 +33,17 @@ test "it drops through just where the gap is more than its width" {
 
 // The rails are only looked at once a centimeter, so this looks every millimeter. Where they pass
 // out of the roller's reach, they end for it at the last whole centimeter, here as there.
-test "a finer search finds nearly the same height" (rails: Rails, roller: Roller, mark: Mark) {
-  seat = seat_at(rails, roller, mark) else return
+// So they do where they pass a corner of a roller of your own, unless `has_corners` is true.
+fn finer_height_in_mm(rails: Rails, roller: Roller, mark: Mark, has_corners: Bool = false) -> F64 {
   var highest = -1000.0
   for mm in 0..=7000 {
     span = min(mm / 1000, 6)
     (from, to, along) = (rails.trestles[span], rails.trestles[span + 1], mm - span * 1000)
-    if max(rails.gap_at(mm / 10), rails.gap_at(mm.ceil_div(10))) > roller.width * 10_000 {
+    if max(rails.gap_at(mm / 10), rails.gap_at(mm.ceil_div(10))) > roller.width() * 10_000 {
       continue
     }
+
+    if not has_corners and passes_a_corner(rails, roller, mm / 10, mm.ceil_div(10)) { continue }
 
     gap = (from.gap * 1000 + (to.gap - from.gap) * along) * 10
     height = F64(from.height * 10) + F64((to.height - from.height) * along) / 100.0
@@ -46,5 +51,30 @@ test "a finer search finds nearly the same height" (rails: Rails, roller: Roller
     if room >= 0.0 { highest = max(highest, height + room.sqrt()) }
   }
 
-  expect highest.is_near(F64(seat.height) / 1000.0, 1.0)
+  highest
+}
+
+fn passes_a_corner(rails: Rails, roller: Roller, from: Mark, to: Mark) -> Bool {
+  (a, b) = (rails.gap_at(from), rails.gap_at(to))
+  roller is :own(_) and [1, 2, 3].any(i => min(a, b) < roller.width() * 2500 * i < max(a, b))
+}
+
+test "a finer search finds nearly the same height" (rails: Rails, roller: Roller, mark: Mark) {
+  seat = seat_at(rails, roller, mark) else return
+  expect finer_height_in_mm(rails, roller, mark).is_near(F64(seat.height) / 1000.0, 1.0)
+}
+
+test "so it does for a roller of your own" (rails: Rails, wish: Wish, mark: Mark) {
+  roller = Roller.own(wish.shape())
+  seat = seat_at(rails, roller, mark) else return
+  expect finer_height_in_mm(rails, roller, mark).is_near(F64(seat.height) / 1000.0, 1.0)
+}
+
+// The gap passes this one's shoulder, at 108 cm, between the marks for 20 and 21 cm.
+test "a corner that falls between two centimeters can leave it a little low" {
+  rails = Rails([0; 8], [133, 12, 10, 10, 10, 10, 10, 10])
+  roller = Roller.own(Shape { width: 144, radii: [30, 27, 27, 27, 6] })
+  seat = seated(rails, roller, 6)
+  expect seat.contact == 20 and seat.height == 225_393
+  expect finer_height_in_mm(rails, roller, 6, has_corners: true).is_near(226.6, 0.1)
 }

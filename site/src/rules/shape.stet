@@ -1,5 +1,6 @@
 // The shape of a roller of your own, and the limits that it's turned within. All lengths are in
-// whole centimeters.
+// whole centimeters, but for gaps and the radii at them, which are in micrometers.
+import ./units { microns_per_cm }
 
 pub const narrowest = 100
 pub const widest = 260
@@ -34,6 +35,37 @@ fn broken_limit(width: Int, radii: [Int; 5]) -> Limit? {
   if liters_in(width, radii) > most_liters { :wood } else { none }
 }
 
+// The radius of the two circles that are `gap` apart.
+pub fn Shape.radius_at(self, gap: Int) -> Int {
+  require 0 <= gap <= @width * microns_per_cm
+
+  (stretch, along) = @place_of(gap)
+  (inner, outer) = (@radii[stretch], @radii[stretch + 1])
+  inner * microns_per_cm - (inner - outer) * along / @width
+}
+
+// Whether those circles are on a flat stretch. Where two stretches meet, that's the outer one.
+pub fn Shape.is_flat_at(self, gap: Int) -> Bool {
+  require 0 <= gap <= @width * microns_per_cm
+
+  (stretch, _) = @place_of(gap)
+  @radii[stretch] == @radii[stretch + 1]
+}
+
+// Which stretch a gap meets, and how far along it, on a scale that makes it the roller's width
+// long.
+fn Shape.place_of(self, gap: Int) -> (Int, Int) {
+  length = @width * microns_per_cm
+  stretch = min(4 * gap / length, 3)
+  (stretch, 4 * gap - stretch * length)
+}
+
+// The square of its radius of gyration, in square centimeters. A disk's is half its radius squared,
+// and each counts by its weight.
+pub fn Shape.squared_gyration(self) -> F64 {
+  F64(3 * sum_stretches(@radii, fourth_powers)) / F64(10 * sum_stretches(@radii, squares))
+}
+
 // The wood that it takes, rounded up.
 pub fn Shape.liters(self) -> Int {
   claim 0 < result <= 1100
@@ -53,6 +85,9 @@ fn sum_stretches(radii: [Int; 5], f: fn(Int, Int) -> Int) -> Int {
 
 // Three times the mean square of a radius that runs straight from `a` to `b`.
 fn squares(a: Int, b: Int) -> Int { a * a + a * b + b * b }
+
+// Five times its mean fourth power.
+fn fourth_powers(a: Int, b: Int) -> Int { a * a * squares(a, b) + (a + b) * b * b * b }
 
 // The six things that the lathe sets.
 pub table Setting | title: Str {

@@ -34,7 +34,7 @@ fn success(trial: Trial) -> Verdict {
 }
 
 fn dropped(trial: Trial) -> Verdict {
-  width = trial.run.course.roller.width
+  width = trial.run.course.roller.width()
   advice = if width < widest {
     "Pinch the rails, or take a wider roller."
   } else {

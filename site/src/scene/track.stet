@@ -22,7 +22,7 @@ pub fn paint(brush: Brush, trial: Trial, pose: Pose, calm: F64) {
   paint_bale(brush, trial)
 
   var parts = rail_parts(trial, -1.0) + rail_parts(trial, 1.0)
-  for band in 0..turning.band_count {
+  for band in 0..turning.band_count(roller) {
     parts.push(
       ((turning.ring(roller, band).z + turning.ring(roller, band + 1).z) / 2.0, :band(band))
     )
@@ -37,7 +37,7 @@ pub fn paint(brush: Brush, trial: Trial, pose: Pose, calm: F64) {
     }
   }
 
-  paint_splash(brush, pose, F64(roller.waist) / 100.0, calm)
+  paint_splash(brush, pose, F64(roller.waist()) / 100.0, calm)
 }
 
 // The top inner edge of a rail, which is what the roller touches. `side` is 1 for the near rail.
@@ -93,7 +93,7 @@ fn paint_leg(brush: Brush, top: Place, is_stone: Bool) {
 
 // A stack of straw bales stands in the brook, where the roller's waist arrives.
 fn paint_bale(brush: Brush, trial: Trial) {
-  left = F64(lane_length + trial.run.course.roller.waist) / 100.0
+  left = F64(lane_length + trial.run.course.roller.waist()) / 100.0
   for layer in 0..4 {
     bottom = water + 0.45 * F64(layer)
     corner = Place { x: left, y: bottom, z: 0.45 }

@@ -8,7 +8,8 @@ import ./camera { Place }
 import ./land { water }
 
 // The bands are numbered from the far tip to the near one.
-pub const band_count = 20
+pub fn band_count(roller: Roller) -> Int { 2 * roller.pieces() }
+
 const facets = 40
 const facets_in_gore = 5
 const sunlight = Place { x: -0.42, y: 0.72, z: 0.55 }
@@ -17,7 +18,7 @@ const sunlight = Place { x: -0.42, y: 0.72, z: 0.55 }
 pub data Ring { z: F64, radius: F64 }
 
 pub fn ring(roller: Roller, number: Int) -> Ring {
-  gap = roller.width * microns_per_cm * (2 * number - band_count) / band_count
+  gap = roller.width() * microns_per_cm * (number - roller.pieces()) / roller.pieces()
   Ring { z: meters(gap) / 2.0, radius: meters(roller.radius_at(gap.abs())) }
 }
 
@@ -36,7 +37,7 @@ pub fn paint_band(brush: Brush, roller: Roller, pose: Pose, band: Int) {
     paint_above_water(brush, corners, paintwork(facet, normal.dot(sunlight)))
   }
 
-  if band == band_count - 1 { paint_tip(brush, pose, near) }
+  if band == band_count(roller) - 1 { paint_tip(brush, pose, near) }
 }
 
 fn paint_tip(brush: Brush, pose: Pose, tip: Ring) {
