@@ -293,10 +293,11 @@ main { display: grid; }
 
 .panel .rollers { flex: 1; }
 .rollers polygon { fill: #e9d5a6; stroke: #8a6a3a; stroke-linejoin: round; vector-effect: non-scaling-stroke; }
-.choices { display: grid; grid-template-columns: repeat(5, 1fr); gap: 4px; }
-.choices button { padding: 5px 3px; border: 1px solid transparent; border-radius: 8px; }
+.choices { display: grid; grid-template-columns: repeat(6, 1fr); gap: 2px; }
+.choices button { position: relative; padding: 5px 3px; border: 1px solid transparent; border-radius: 8px; }
 .choices button:hover { background: var(--paper); }
-.choices svg { display: block; width: 100%; height: 32px; }
+.choices button > svg { display: block; width: 100%; height: 32px; }
+.choices .pencil { position: absolute; top: 0; right: 1px; font-size: 0.75rem; line-height: 1; }
 .choices [aria-pressed="true"] { border-color: var(--primary); background: var(--paper); }
 .choices [aria-pressed="true"] polygon { fill: #d0503a; stroke: #8d2d1d; }
 

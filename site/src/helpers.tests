@@ -23,3 +23,10 @@ pub fn settings(tab: BrowserTab, dial: Str) -> Text {
 }
 
 pub fn open_lane(tab: BrowserTab, number: Int) { tab.click(css("[role=tab]:nth-child({number})")) }
+
+// What's after "rails=" in a link to the lane as it stands.
+pub fn link_of(tab: BrowserTab) -> Text {
+  tab.click("Copy a link to these rails")
+  (_, some(code)) = (tab.copied() else "").cut_text("rails=") else panic("no link was copied")
+  code
+}

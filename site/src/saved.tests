@@ -1,5 +1,5 @@
 import test_tabs { css, wait }
-import ./helpers { open_lane, open_page, settings, skip, text_of }
+import ./helpers { link_of, open_lane, open_page, settings, skip, text_of }
 
 with test_tabs
 
@@ -156,4 +156,35 @@ test "the game goes on when nothing can be saved" {
   tab.press_in("Gap at trestle 2", "up")
   skip(tab)
   expect settings(tab, "gap").starts_with("10 37 ") and text_of(tab, ".rosettes .won b") == "Uphill"
+}
+
+// The page wrote this before there was a lathe.
+const old_save = `{"open":"orchard","entries":[["orchard",{"layout":{"rails":{"trestles":[{"height":0,"gap":10},{"height":-5,"gap":21},{"height":12,"gap":30},{"height":18,"gap":40},{"height":24,"gap":50},{"height":30,"gap":60},{"height":36,"gap":70},{"height":42,"gap":80}]},"roller":"spindle"},"rosettes":["uphill"],"spares":[{"rails":{"trestles":[{"height":0,"gap":10},{"height":4,"gap":37},{"height":8,"gap":62},{"height":12,"gap":88},{"height":16,"gap":114},{"height":20,"gap":140},{"height":24,"gap":166},{"height":28,"gap":192}]},"roller":"lemon"}]}]],"is_muted":false}`
+
+test "a save from before the lathe opens with its rails, those set aside and its rosettes" {
+  tab = open_page()
+  tab.store(:local, "uphill-notebook", old_save)
+  tab.reload()
+  expect link_of(tab) == "orchard.spindle.0_10.-5_21.12_30.18_40.24_50.30_60.36_70.42_80"
+  tab.click("Swap with the rails that are set aside")
+  expect link_of(tab) == "orchard.lemon.0_10.4_37.8_62.12_88.16_114.20_140.24_166.28_192"
+  expect text_of(tab, ".rosettes .won b") == "Uphill"
+}
+
+test "a save whose roller breaks a limit is damaged, whether that's in use or not" {
+  tab = open_page()
+  for field in [`"roller":{"own":SHAPE}`, `"roller":"log","shelved":SHAPE`] {
+    for (sizes, expected) in [
+      (`255,"radii":[60,47,34,20,7]`, "own_255_60_47_34_20_7"),
+      (`256,"radii":[60,47,34,20,7]`, "own_200_60_47_34_20_7"),
+      (`210,"radii":[60,34,47,20,7]`, "own_200_60_47_34_20_7"),
+      (`210,"radii":[60,9223372036854775807,34,20,7]`, "own_200_60_47_34_20_7"),
+    ] {
+      roller = field.replace("SHAPE", `{"width":` + sizes + "}")
+      tab.store(:local, "uphill-notebook", old_save.replace(`"roller":"spindle"`, roller))
+      tab.reload()
+      tab.click("Your own")
+      expect (roller, link_of(tab).starts_with("orchard.{expected}.")) == (roller, true)
+    }
+  }
 }

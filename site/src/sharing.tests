@@ -1,5 +1,5 @@
 import test_tabs { BrowserTab, css, open_tab }
-import ./helpers { open_lane, open_page, settings, text_of }
+import ./helpers { link_of, open_lane, open_page, settings, skip, text_of }
 
 with test_tabs
 
@@ -124,4 +124,43 @@ test "a damaged link says so" {
   tab = open_page("/?rails=tramway.top.0_10")
   expect tab.is_visible("That link's rails couldn't be read.")
     and text_of(tab, ".goals h2") == "Orchard Lane"
+}
+
+const culvert = "culvert.own_230_72_48_30_16_6.0_10.4_50.10_100.18_160.26_230.28_190.30_190.32_190"
+
+test "a link's own roller runs, wins, and is passed on as it came" {
+  tab = open_page("/?rails={culvert}")
+  tab.click("Gap at trestle 5")
+  expect text_of(tab, "figcaption").starts_with("At trestle 5, it rolls on")
+  skip(tab)
+
+  // The first is at 2.81 s, and times are shown rounded up.
+  expect text_of(tab, ".posts .number") == "2.9 s | 5.4 s | 9.5 s"
+  expect text_of(tab, ".verdict p") == "The rails went up 32.0 cm. The center went down 22.9 cm."
+  expect text_of(tab, ".rosettes .won b") == "Uphill | Brisk" and link_of(tab) == culvert
+}
+
+test "a link whose roller breaks a limit changes nothing" {
+  tab = open_page()
+  tab.click("Your own")
+  before = tab.stored(:local, "uphill-notebook")
+  tab.visit("/?rails={culvert.replace("own_230", "own_240")}")
+  expect tab.is_visible("That link's rails couldn't be read.")
+  expect link_of(tab).starts_with("orchard.own_200_60_47_34_20_7.")
+  expect tab.stored(:local, "uphill-notebook") == before
+}
+
+test "a link with a stock roller leaves your own at hand, and sets it aside with your rails too" {
+  tab = open_page()
+  open_lane(tab, 2)
+  tab.click("Lemon")
+  tab.click("Your own")
+  own = link_of(tab)
+  tab.visit(shared)
+  expect link_of(tab).starts_with("tramway.top.0_10.")
+  tab.click("Your own")
+  expect link_of(tab).starts_with("tramway.own_190_56_53_44_30_9.0_10.")
+  tab.click("Start this lane over")
+  tab.click("Swap with the rails that are set aside")
+  expect link_of(tab) == own
 }

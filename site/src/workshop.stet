@@ -1,4 +1,4 @@
-// The lane that's open, and how its rails are set.
+// The lane that's open, and how its rails and roller are set.
 import extra/undo
 import widgets/toasts
 import ./rules/dials { Dial }
@@ -52,9 +52,10 @@ pub fn catch_up() {
 }
 
 // Sets up someone else's rails. They aren't saved until you work on them, and then your own are set
-// aside.
-pub fn borrow(next: Lane, borrowed: Layout) {
+// aside. If they come with a stock roller, yours stays at hand, as it does when you choose one.
+pub fn borrow(next: Lane, linked: Layout) {
   open(next)
+  borrowed = Layout { ..@layout.with_roller(linked.roller), rails: linked.rails }
   if borrowed == @layout { return }
   @history.record(@layout)
   @is_borrowing = true
@@ -75,7 +76,7 @@ pub fn nudge(dial: Dial, index: TrestleIndex, cm: Int) {
   set(dial, index, dial.setting(@layout, index) + cm)
 }
 
-pub fn choose_roller(roller: Roller) { change(Layout { ..@layout, roller }) }
+pub fn choose_roller(roller: Roller) { change(@layout.with_roller(roller)) }
 pub fn start_over() { change(@plan.start) }
 
 pub fn begin_drag() {

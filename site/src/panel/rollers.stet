@@ -1,4 +1,5 @@
 // The choice of roller, and a drawing from the end of the lane of how it sits on the rails.
+import icons { Icon }
 import ../bench/sheet { points }
 import ../rules/rails { trestle_spacing }
 import ../rules/roller { Roller, stock }
@@ -22,23 +23,27 @@ pub view Rollers() {
   <section class="rollers">
     <h3>{@chosen.title()} <small>"{@chosen.width()} cm wide"</small></h3>
     <div class="choices" role="group" aria-label="Roller">
-      for roller in stock key roller.title() {
-        <button
-          class="plain"
-          aria-label={roller.title()}
-          data-tip={roller.title()}
-          aria-pressed={roller == @chosen}
-          on.click={workshop.choose_roller(roller)}
-        >
-          <svg viewBox="-135 -80 270 160" aria-hidden="true">
-            <polygon points={points(roller.outline())}/>
-          </svg>
-        </button>
-      }
+      for roller in stock key roller.title() { <Choice roller={roller}/> }
+      <Choice roller={:own(workshop.layout.own_or_copy())}/>
     </div>
     <p>{character(@chosen)}</p>
     <EndView/>
   </section>
+}
+
+view Choice(roller: Roller) {
+  <button
+    class="plain"
+    aria-label={roller.title()}
+    data-tip={roller.title()}
+    aria-pressed={roller == workshop.layout.roller}
+    on.click={workshop.choose_roller(roller)}
+  >
+    <svg viewBox="-135 -80 270 160" aria-hidden="true">
+      <polygon points={points(roller.outline())}/>
+    </svg>
+    if roller is :own(_) { <span class="pencil"><Icon name={icons.pencil}/></span> }
+  </button>
 }
 
 // This follows the roller during a run, and otherwise shows it at the selected trestle.

@@ -24,3 +24,22 @@ test "the end view follows the roller during a run" {
   tab.type("Time in the run", "1")
   expect text_of(tab, "figcaption") == "At 0.0 m, it rolls on a radius of 57.4 cm"
 }
+
+test "your own starts as a copy of the roller in use, and is kept until the lane starts over" {
+  tab = open_page()
+  tab.click("Lemon")
+  tab.click("Your own")
+  expect text_of(tab, ".rollers h3") == "Your own 190 cm wide"
+  tab.click("Spindle")
+  tab.reload()
+  tab.click("Your own")
+  expect text_of(tab, ".rollers h3") == "Your own 190 cm wide"
+  expect tab.count(css(".choices [aria-pressed=true]")) == 1
+  expect tab.attribute("Your own", "aria-pressed") == "true"
+
+  // Its radius falls from 53 to 44 between gaps of 47.5 and 95 cm. The gap here is 88.
+  expect text_of(tab, "figcaption") == "At trestle 4, it rolls on a radius of 45.3 cm"
+  tab.click("Start this lane over")
+  tab.click("Your own")
+  expect text_of(tab, ".rollers h3") == "Your own 200 cm wide"
+}

@@ -20,7 +20,7 @@ pub fn Dial.is_fixed(self, plan: Plan, index: TrestleIndex) -> Bool {
 // A dial that's turned too far stays at its limit.
 pub fn Dial.set(self, edit layout: Layout, index: TrestleIndex, cm: Int) {
   claim @setting(layout, index) == cm.clamp(@least, @most)
-  claim layout.roller == old layout.roller
+  claim layout.roller == old layout.roller and layout.shelved == old layout.shelved
   claim every dial: Dial {
     every other: TrestleIndex {
       (dial == self and other == index)

@@ -2,9 +2,30 @@
 import ./posts { Post }
 import ./rails { Rails, TrestleIndex, trestle_count }
 import ./roller { Roller }
+import ./shape { Shape }
 
-// All that the player chooses.
-pub data Layout { rails: Rails, roller: Roller = :cone }
+// All that the player chooses. A roller of their own is `shelved` while a stock one is in use.
+pub data Layout { rails: Rails, roller: Roller = :cone, shelved: Shape? = none }
+
+// The player's own roller, whether or not it's in use.
+pub fn Layout.own(self) -> Shape? {
+  if @roller is :own(shape) { shape } else { @shelved }
+}
+
+// What choosing "Your own" gives. That's a copy of the roller in use, if there's none yet.
+pub fn Layout.own_or_copy(self) -> Shape {
+  claim @own() is none or @own() == result
+
+  @own() else @roller.copy_shape()
+}
+
+// Only another roller of your own takes the place of the one that you had.
+pub fn Layout.with_roller(self, roller: Roller) -> Layout {
+  claim result.rails == @rails and result.roller == roller
+  claim if roller is :own(shape) { result.own() == shape } else { result.own() == @own() }
+
+  Layout { ..self, roller, shelved: if roller is :own(_) { none } else { @own() } }
+}
 
 pub data Plan {
   brief: Text,
@@ -34,7 +55,7 @@ pub fn is_height_fixed(index: TrestleIndex) -> Bool { index == 0 }
 
 // Puts back whatever this lane doesn't let the player change.
 pub fn Plan.admit(self, layout: Layout) -> Layout {
-  claim result.roller == layout.roller
+  claim result.roller == layout.roller and result.shelved == layout.shelved
   claim every i in 0..trestle_count {
     result.rails.trestles[i].height
         == (if i == 0 { @start } else { layout }).rails.trestles[i].height

@@ -1,7 +1,8 @@
 import ./helpers { Wish }
 
-test "a link gives back the lane and the layout" (lane: Lane, layout: Layout) {
-  expect read(write(lane, layout)) == some((lane, lane.plan().admit(layout)))
+test "a link gives back the lane, the rails and the roller in use" (lane: Lane, layout: Layout) {
+  carried = Layout { ..layout, shelved: none }
+  expect read(write(lane, layout)) == some((lane, lane.plan().admit(carried)))
 }
 
 test "a damaged link is refused" {

@@ -96,6 +96,16 @@ proof fn profiles_fall_away(roller: Roller, near: Int, far: Int) {
   prove (whole - far) * (whole - far) <= (whole - near) * (whole - near)
 }
 
+// The nearest that the lathe comes to it: its five radii to the centimeter, with halves rounded up.
+pub fn Roller.copy_shape(self) -> Shape {
+  var radii = [0; 5]
+  for i in 0..5 {
+    radii[i] = (@radius_at(@width() * microns_per_cm * i / 4) + microns_per_cm / 2) / microns_per_cm
+  }
+
+  Shape { width: @width(), radii }
+}
+
 // It's drawn in this many straight pieces from its waist to a tip. One of your own needs a multiple
 // of four, or its corners would be cut off.
 pub fn Roller.pieces(self) -> Int {

@@ -59,3 +59,18 @@ test "its radius of gyration is that of a stack of thin disks" (wish: Wish) {
   roller = Roller.own(wish.shape())
   expect roller.gyration().is_near(roller.sum_disks(), 2e-4)
 }
+
+test "a stock roller's copy has its radii to the nearest centimeter, with halves up" {
+  expect stock.map(roller => roller.copy_shape()) == [
+    Shape { width: 200, radii: [60, 47, 34, 20, 7] },
+    Shape { width: 190, radii: [56, 53, 44, 30, 9] },
+    Shape { width: 150, radii: [75, 49, 29, 15, 6] },
+    Shape { width: 260, radii: [48, 38, 28, 18, 8] },
+    Shape { width: 180, radii: [30, 30, 30, 30, 30] },
+  ]
+  expect stock.map(roller => roller.copy_shape().liters()) == [860, 1065, 716, 750, 509]
+}
+
+test "a copy of your own is exact" (wish: Wish) {
+  expect Roller.own(wish.shape()).copy_shape() == wish.shape()
+}
