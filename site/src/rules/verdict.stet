@@ -2,6 +2,7 @@
 import ./instant { Instant }
 import ./posts { Demand, Post }
 import ./readings { climb_text, length_text, rise_text }
+import ./run { Run }
 import ./shape { widest }
 import ./trial { Trial }
 
@@ -50,6 +51,8 @@ fn dropped(trial: Trial) -> Verdict {
 fn stuck(trial: Trial) -> Verdict {
   advice = if trial.run.course.roller == :log {
     "A log can't sink between the rails, so take another roller."
+  } else if sits_on_a_flat(trial.run) {
+    "It sits on a flat stretch of its outline, and can't sink there. Taper that stretch on the lathe."
   } else {
     "Spread the second trestle, or lower it."
   }
@@ -58,6 +61,12 @@ fn stuck(trial: Trial) -> Verdict {
     title: "It won't budge",
     detail: "It only starts if its center can go downhill. {advice}",
   }
+}
+
+// It touches the rails ahead of its axle if they climb, so the first trestle's gap wouldn't do.
+fn sits_on_a_flat(run: Run) -> Bool {
+  seat = run.first().seat else return false
+  run.course.roller.is_flat_at(run.course.rails.gap_at(seat.contact))
 }
 
 fn missed(trial: Trial, index: Int) -> Verdict {

@@ -38,6 +38,29 @@ test "a wider roller is only suggested if there is one" {
   expect on_link("orchard.spindle.0_10.4_80.8_150.12_220.16_280.20_280.24_280.28_280")
     == "Into the brook. At 3.67 m the gap is more than the roller's 260 cm. Pinch the rails."
   expect as_found(:culvert).ends_with("200 cm. Pinch the rails, or take a wider roller.")
+
+  rails = "0_10.4_80.8_150.12_220.16_280.20_280.24_280.28_280"
+  expect on_link("orchard.own_260_48_38_28_18_8.{rails}").ends_with("260 cm. Pinch the rails.")
+  expect on_link("orchard.own_259_48_38_28_18_8.{rails}").ends_with("take a wider roller.")
+}
+
+test "a roller that won't budge is told that it can't sink, just if it sits on a flat stretch" {
+  rails = "4_36.8_62.12_88.16_114.20_140.24_166.28_192"
+  expect on_link("orchard.own_200_60_60_34_20_7.0_10.{rails}")
+    == "It won't budge. It only starts if its center can go downhill. It sits on a flat stretch of its outline, and can't sink there. Taper that stretch on the lathe."
+
+  // The first is flat further out, and the second further in.
+  for start in ["own_200_60_34_34_20_7.0_36", "own_200_60_60_34_20_7.0_60"] {
+    expect on_link("orchard.{start}.{rails}").ends_with("Spread the second trestle, or lower it.")
+  }
+
+  expect on_link("orchard.log.0_10.{rails}").ends_with("so take another roller.")
+}
+
+// The flat begins at a gap of 50 cm. On this slope it touches 15 cm ahead, where the gap is 52.
+test "it's where the roller touches that counts, and not the gap under its axle" {
+  expect on_link("orchard.own_200_36_35_35_20_7.0_49.48_69.8_62.12_88.16_114.20_140.24_166.28_192")
+    .contains("can't sink there")
 }
 
 // It turns back at 6.84 m, where the rails are 24 + 0.84 × 19 = 39.96 cm up.
