@@ -239,6 +239,35 @@ main { display: grid; }
 .fixed, .fixed .twin { cursor: not-allowed; }
 .handle.fixed::before, .handle.fixed .twin::before { border-color: #565a57; border-radius: 2px; background: #c3c5c1; scale: 1; }
 
+/* The lathe is beside the picture where there's room, and always next to the benches. */
+
+.lane:has(.lathe) {
+  grid-template:
+    "stage lathe panel" minmax(min-content, 1fr)
+    "transport transport panel" auto
+    "benches benches panel" auto / minmax(0, 1fr) min(32vw, 560px) 320px;
+}
+
+.lathe { grid-area: lathe; display: flex; flex-direction: column; scroll-margin: 8px; }
+.lathe .board { width: 100%; max-width: 560px; margin: auto; }
+.lathe polygon { fill: #e9d5a6; stroke: #8a6a3a; stroke-linejoin: round; }
+.lathe .axle { stroke: #8a6a3a; stroke-width: 0.6; stroke-dasharray: 7 4; }
+.lathe .chuck { fill: #2f3a44; }
+.lathe .measure { stroke: #8a6a3a; stroke-width: 0.6; }
+.lathe .measure.selected { stroke: var(--primary); stroke-width: 1.6; }
+.lathe .handle { place-content: center; }
+.lathe .handle[aria-orientation="horizontal"] { cursor: ew-resize; }
+
+.wood { padding: 2px 12px 4px; color: var(--faint); font-size: 0.8rem; line-height: 1.4; text-align: center; }
+.wood p { margin: 0; }
+.wood b { color: var(--ink); }
+.wood .stop { min-height: 1.4em; color: #8d2d1d; font-weight: 600; }
+
+.sizes { display: grid; grid-template-columns: repeat(6, 1fr); background: #efe4c8; }
+.sizes button { display: grid; justify-items: center; gap: 0; padding: 4px 0; border-radius: 0; line-height: 1.25; outline-offset: -2px; }
+.sizes small { color: var(--faint); font-size: 0.75rem; }
+.sizes [aria-pressed="true"] { background: var(--edge); }
+
 /* The panel */
 
 .panel { grid-area: panel; display: flex; flex-direction: column; gap: 8px; font-size: 0.875rem; line-height: 1.4; }
@@ -317,6 +346,16 @@ main { display: grid; }
 
 /* Smaller screens */
 
+@media (max-width: 1200px) {
+  .lane:has(.lathe) {
+    grid-template:
+      "stage panel" minmax(280px, 1fr)
+      "transport panel" auto
+      "benches panel" auto
+      "lathe panel" auto / minmax(0, 1fr) 320px;
+  }
+}
+
 @media (max-width: 1020px) {
   .app { padding: 8px; }
   .lanes { flex: 1 0 100%; order: 1; }
@@ -333,6 +372,13 @@ main { display: grid; }
     gap: 8px;
   }
 
+  .lane:has(.lathe) {
+    grid-template:
+      "stage stage" "transport transport" "benches benches" "lathe lathe" "goals rollers" "rosettes rollers"
+      / minmax(0, 1fr) minmax(0, 1fr);
+  }
+
+  .lathe { scroll-margin-top: 96px; }
   .stage { height: clamp(290px, min(56vw, 72dvh), 480px); }
   .stage canvas { scroll-margin: 8px; }
   .transport { position: sticky; top: 0; z-index: 1; padding: 4px 0; background: var(--paper); }
@@ -348,6 +394,7 @@ main { display: grid; }
   .masthead h1 { flex: 1 0 100%; font-size: 1.4rem; text-align: center; }
   .tools { flex: 1; justify-content: space-around; }
   .lane { grid-template: "stage" "transport" "goals" "benches" "rollers" "rosettes" / minmax(0, 1fr); }
+  .lane:has(.lathe) { grid-template: "stage" "transport" "goals" "benches" "lathe" "rollers" "rosettes" / minmax(0, 1fr); }
   .benches { grid-template-columns: minmax(0, 1fr); }
   .transport { flex-wrap: wrap; gap: 4px 8px; }
   .transport input { order: 1; flex-basis: 45%; }

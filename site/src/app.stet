@@ -5,6 +5,7 @@ import widgets/tooltips
 import ./bench/bench { Bench }
 import ./help { Help }
 import ./keys
+import ./lathe/lathe { Lathe }
 import ./panel/goals { Goals }
 import ./panel/rollers { Rollers }
 import ./panel/rosettes { Pips, Rosettes }
@@ -37,6 +38,7 @@ view Page() {
           <Rosettes/>
           <Rollers/>
         </aside>
+        if workshop.layout.roller is :own(shape) { <Lathe key={workshop.lane} shape={shape}/> }
       </tabs.Panel>
     </main>
     <Help/>

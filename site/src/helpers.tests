@@ -22,6 +22,9 @@ pub fn settings(tab: BrowserTab, dial: Str) -> Text {
   tab.texts(css(".bench-{dial} .setting")).join(" ")
 }
 
+// The figures under the lathe: the width, and then the radii from the waist out.
+pub fn shape_of(tab: BrowserTab) -> Text { tab.texts(css(".sizes b")).join(" ") }
+
 pub fn open_lane(tab: BrowserTab, number: Int) { tab.click(css("[role=tab]:nth-child({number})")) }
 
 // What's after "rails=" in a link to the lane as it stands.

@@ -5,6 +5,7 @@ import ./rules/dials { Dial }
 import ./rules/lanes { Lane, Layout }
 import ./rules/rails { TrestleIndex }
 import ./rules/roller { Roller }
+import ./rules/shape { Limit, Setting }
 import ./rules/trial { Trial }
 import ./saved
 import ./show
@@ -79,6 +80,14 @@ pub fn nudge(dial: Dial, index: TrestleIndex, cm: Int) {
 pub fn choose_roller(roller: Roller) { change(@layout.with_roller(roller)) }
 pub fn start_over() { change(@plan.start) }
 
+// Shapes your own roller, as one step. Returns the limit that stopped it, if one did.
+pub fn turn(setting: Setting, cm: Int) -> Limit? {
+  begin_drag()
+  limit = drag_shape(setting, cm)
+  end_drag()
+  limit
+}
+
 pub fn begin_drag() {
   end_drag()
   @before_drag = @layout
@@ -86,6 +95,15 @@ pub fn begin_drag() {
 
 pub fn drag(dial: Dial, index: TrestleIndex, cm: Int) {
   if @is_dragging { put(turned(dial, index, cm)) }
+}
+
+pub fn drag_shape(setting: Setting, cm: Int) -> Limit? {
+  if not @is_dragging { return none }
+  :own(held) = @layout.roller else return none
+  var shape = held
+  limit = shape.turn(setting, cm)
+  put(@layout.with_roller(:own(shape)))
+  limit
 }
 
 pub fn end_drag() {

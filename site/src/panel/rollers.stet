@@ -37,7 +37,10 @@ view Choice(roller: Roller) {
     aria-label={roller.title()}
     data-tip={roller.title()}
     aria-pressed={roller == workshop.layout.roller}
-    on.click={workshop.choose_roller(roller)}
+    on.click={
+      workshop.choose_roller(roller)
+      if roller is :own(_) { Window.scroll_into_view("lathe") }
+    }
   >
     <svg viewBox="-135 -80 270 160" aria-hidden="true">
       <polygon points={points(roller.outline())}/>

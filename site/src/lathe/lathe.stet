@@ -1,0 +1,212 @@
+// The lathe, where a roller of your own is shaped. The drawing's unit is a centimeter, and its
+// origin is the roller's center.
+import icons { Icon }
+import ../bench/sheet { points }
+import ../rules/roller { Roller }
+import ../rules/shape {
+  Limit, Setting, Shape, fattest_waist, most_liters, narrowest, thinnest_tip, thinnest_waist,
+  widest,
+}
+import ../workshop
+
+const left = -145.0
+const top = -86.0
+const across = 290.0
+const down = 184.0
+
+// The width is measured off on a line below the roller, where no other handle can be in the way.
+const ruler = 85.0
+
+// Every setting meets a limit before it gets this far, either way.
+const far = 1000
+
+// A handle that's held. It was picked up at `from`, when its setting was `size`.
+data Grip { setting: Setting, pointer: Int, size: Int, from: (F64, F64) }
+
+pub view Lathe(shape: Shape) {
+  var selected = Setting.waist
+  var pressed: Setting? = none
+  var grip: Grip? = none
+
+  // The limit that last stopped a handle, which is told for as long as the shape stays as it was.
+  var stop: (Limit, Roller)? = none
+
+  fn tell(limit: Limit?) { @stop = limit.map(met => (met, workshop.layout.roller)) }
+
+  fn nudge(setting: Setting, cm: Int) {
+    tell(workshop.turn(setting, workshop.layout.own_or_copy().size(setting) + cm))
+  }
+
+  // As on the benches, a handle only says that it was pressed, and the board measures the event.
+  fn take_hold(event: PointerEvent) {
+    setting = @pressed.take() else return
+    if event.button != 0 or workshop.is_dragging { return }
+    workshop.begin_drag()
+    @grip = Grip { setting, pointer: event.id, size: shape.size(setting), from: place_of(event) }
+  }
+
+  fn follow(event: PointerEvent) {
+    held = @grip else return
+    if held.pointer != event.id { return }
+    tell(workshop.drag_shape(held.setting, held.size_at(place_of(event))))
+  }
+
+  fn let_go(event: PointerEvent, is_canceled: Bool) {
+    if @grip?.pointer != event.id { return }
+    @grip = none
+    if is_canceled { workshop.cancel_drag() } else { workshop.end_drag() }
+  }
+
+  fn press_key(setting: Setting, event: KeyEvent) {
+    if event.ctrl or event.meta or event.alt { return }
+    step = if event.shift { 10 } else { 1 }
+    match event.key {
+      "ArrowUp" | "ArrowRight" => nudge(setting, step)
+      "ArrowDown" | "ArrowLeft" => nudge(setting, -step)
+      "Home" => nudge(setting, -far)
+      "End" => nudge(setting, far)
+      "Escape" => workshop.cancel_drag()
+      else => return
+    }
+
+    event.prevent_default()
+  }
+
+  <section id="lathe" class="bench lathe" aria-label="The lathe">
+    <header>
+      <h2>"The lathe"</h2>
+      <Stepper setting={@selected} on.step={nudge(@selected, value)}/>
+    </header>
+    <div
+      class="board"
+      on.pointerdown={take_hold(event)}
+      on.pointermove={follow(event)}
+      on.pointerup={let_go(event, false)}
+      on.pointercancel={let_go(event, true)}
+    >
+      <Drawing shape={shape} selected={@selected}/>
+      for setting in Setting.all {
+        <Handle
+          shape={shape}
+          setting={setting}
+          on.focus={@selected = setting}
+          on.pointerdown={(@selected, @pressed) = (setting, setting)}
+          on.keydown={press_key(setting, event)}
+        />
+      }
+    </div>
+    <div class="wood">
+      <p>"Wood: " <b>{shape.liters().with_commas()}</b> " of {most_liters.with_commas()} liters"</p>
+      <p class="stop" role="status">
+        if @stop is some((limit, roller)) and roller == :own(shape) { {explanation(limit)} }
+      </p>
+    </div>
+    <div class="sizes" role="group" aria-label="Sizes in centimeters">
+      for setting in Setting.all {
+        <button class="plain" aria-pressed={setting == @selected} on.click={@selected = setting}>
+          <small>{short_title(setting)}</small> <b>"{shape.size(setting)}"</b>
+        </button>
+      }
+    </div>
+  </section>
+}
+
+table explanation(limit: Limit) -> Text {
+  :narrow     => "It can't be narrower than {narrowest} cm."
+  :wide       => "It can't be wider than {widest} cm."
+  :thin_waist => "The waist can't be under {thinnest_waist} cm."
+  :fat_waist  => "The waist can't be over {fattest_waist} cm."
+  :thin_tip   => "The tip can't be under {thinnest_tip} cm."
+  :bulge      => "It can't be fatter further out."
+  :wood       => "The wood has run out."
+}
+
+table short_title(setting: Setting) -> Str {
+  :quarter        => "¼ out"
+  :half           => "½ out"
+  :three_quarters => "¾ out"
+  else            => setting.title
+}
+
+// This is measured in the window, since the board can shift when a change clears the verdict.
+fn place_of(event: PointerEvent) -> (F64, F64) {
+  (event.client_x * across / event.width, event.client_y * down / event.height)
+}
+
+// The handle moves as far as the pointer has. The width's takes both tips with it.
+fn Grip.size_at(self, to: (F64, F64)) -> Int {
+  moved = if @setting == :width { 2.0 * (to.0 - @from.0) } else { @from.1 - to.1 }
+  @size + moved.round().to_int_clamped(-far, far)
+}
+
+fn handle_place(shape: Shape, setting: Setting) -> (F64, F64) {
+  if setting == :width { return (F64(shape.width) / 2.0, ruler) }
+  (F64(shape.width * (Int(setting) - 1)) / 8.0, -F64(shape.size(setting)))
+}
+
+// The least or the most that a setting can be, while the others stay as they are.
+fn reach(shape: Shape, setting: Setting, toward: Int) -> Int {
+  var tried = shape
+  _ = tried.turn(setting, toward)
+  tried.size(setting)
+}
+
+view Drawing(shape: Shape, selected: Setting) {
+  live half = F64(shape.width) / 2.0
+
+  <svg viewBox="{left} {top} {across} {down}" aria-hidden="true">
+    <polygon points={points(Roller.own(shape).outline())}/>
+    <line class="axle" x1={left} x2={left + across}/>
+    for side in [-1, 1] {
+      <path
+        class="chuck"
+        d="M {F64(side) * @half} 0 l {side * 7} -4 h {side * 6} v 8 h {side * -6} Z"
+      />
+      <line class="rule" x1={F64(side) * @half} x2={F64(side) * @half} y2={ruler}/>
+    }
+    for setting in Setting.all {
+      (x, y) = handle_place(shape, setting)
+      <path
+        class="measure"
+        class.selected={setting == selected}
+        d="M {x} {y} {if setting == :width { "H {-x}" } else { "V 0" }}"
+      />
+    }
+  </svg>
+}
+
+view Handle(shape: Shape, setting: Setting, ...div) {
+  live place = handle_place(shape, setting)
+
+  // On a narrow roller the handles are close, and none may reach over its neighbor.
+  live room = if setting == :width { 100.0 } else { F64(shape.width) / 8.0 / across * 100.0 }
+
+  <div
+    class="handle"
+    role="slider"
+    tabindex="0"
+    aria-label={setting.title}
+    aria-orientation={if setting == :width { "horizontal" } else { "vertical" }}
+    aria-valuemin={reach(shape, setting, -far)}
+    aria-valuemax={reach(shape, setting, far)}
+    aria-valuenow={shape.size(setting)}
+    aria-valuetext="{shape.size(setting)} cm"
+    style.left="{(@place.0 - left) / across * 100.0}%"
+    style.top="{(@place.1 - top) / down * 100.0}%"
+    style.max-width="{@room}%"
+    ...
+  ></div>
+}
+
+// This sets a size to the centimeter, which a finger can't.
+view Stepper(setting: Setting, on.step: Int) {
+  <div class="stepper">
+    <span>{setting.title}</span>
+    <button class="small icon" aria-label="Smaller by 1 cm" on.click={on.step(-1)}>
+      <Icon name={icons.minus}/>
+    </button>
+    <button class="small icon" aria-label="Larger by 1 cm" on.click={on.step(1)}>
+      <Icon name={icons.plus}/>
+    </button>
+  </div>
+}

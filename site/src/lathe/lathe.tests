@@ -1,0 +1,146 @@
+import test_tabs { BrowserTab, css, wait }
+import ../helpers { open_page, shape_of, skip, text_of }
+
+with test_tabs
+
+const board = ".lathe .board"
+
+fn open_lathe(address: Str = "/") -> BrowserTab {
+  tab = open_page(address)
+  tab.click("Your own")
+  tab
+}
+
+// Gives the pixels for a place that's `x` cm right of the roller's center, and `y` above it.
+fn pixels(tab: BrowserTab, x: F64, y: F64) -> (F64, F64) {
+  scale = tab.bounding_box(css(board)).width / 290.0
+  ((x + 145.0) * scale, (86.0 - y) * scale)
+}
+
+fn point_at(tab: BrowserTab, x: F64, y: F64) {
+  spot = pixels(tab, x, y)
+  tab.point_at(css(board), spot.0, spot.1)
+}
+
+// This leaves the pointer down.
+fn pull(tab: BrowserTab, from: (F64, F64), to: (F64, F64)) {
+  point_at(tab, from.0, from.1)
+  tab.pointer_down()
+  point_at(tab, (from.0 + to.0) / 2.0, (from.1 + to.1) / 2.0)
+  point_at(tab, to.0, to.1)
+}
+
+test "the lathe is only there for a roller of your own" {
+  tab = open_page()
+  expect not tab.is_visible("The lathe")
+  tab.click("Your own")
+  expect tab.is_visible("The lathe") and shape_of(tab) == "200 60 47 34 20 7"
+  expect tab.is_visible("Wood: 860 of 1,100 liters")
+}
+
+test "the width is dragged out until the wood runs out, and that's one step to undo" {
+  tab = open_lathe()
+  pull(tab, (100.0, -85.0), (143.0, -85.0))
+  expect tab.is_visible("Past 255 cm, the roller drops through")
+  tab.pointer_up()
+  expect shape_of(tab) == "255 60 47 34 20 7" and tab.is_visible("Wood: 1,096 of 1,100 liters")
+  expect text_of(tab, ".stop") == "The wood has run out."
+  tab.click("Undo")
+  expect shape_of(tab) == "200 60 47 34 20 7" and text_of(tab, ".stop") == ""
+}
+
+test "a radius stops at its limit, and follows the pointer again when that comes back" {
+  tab = open_lathe()
+  center = tab.attribute(css(".center"), "points")
+  pull(tab, (0.0, 60.0), (0.0, -20.0))
+  expect shape_of(tab) == "200 47 47 34 20 7" and tab.attribute(css(".center"), "points") != center
+  expect text_of(tab, ".stop") == "It can't be fatter further out."
+  point_at(tab, 30.0, 55.0)
+  expect shape_of(tab) == "200 55 47 34 20 7" and text_of(tab, ".stop") == ""
+  tab.press("escape")
+  point_at(tab, 0.0, 70.0)
+  tab.pointer_up()
+  expect shape_of(tab) == "200 60 47 34 20 7"
+}
+
+test "the keys turn it, and each limit is named" {
+  tab = open_lathe()
+  for (handle, key, shape, said) in [
+    ("Tip", "down", "200 60 47 34 20 6", ""),
+    ("Tip", "left", "200 60 47 34 20 6", "The tip can't be under 6 cm."),
+    ("Tip", "end", "200 60 47 34 20 20", "It can't be fatter further out."),
+    ("Waist", "shift+up", "200 70 47 34 20 20", ""),
+    ("Waist", "shift+right", "200 75 47 34 20 20", "The waist can't be over 75 cm."),
+    ("Width", "home", "100 75 47 34 20 20", "It can't be narrower than 100 cm."),
+    ("Three quarters", "up", "100 75 47 34 21 20", ""),
+    ("Half", "home", "100 75 47 21 21 20", "It can't be fatter further out."),
+    ("Quarter", "home", "100 75 21 21 21 20", "It can't be fatter further out."),
+    ("Waist", "home", "100 30 21 21 21 20", "The waist can't be under 30 cm."),
+    ("Width", "end", "260 30 21 21 21 20", "It can't be wider than 260 cm."),
+  ] {
+    tab.press_in(handle, key)
+    expect (shape_of(tab), text_of(tab, ".stop")) == ("{shape}", "{said}")
+  }
+}
+
+test "a number selects its setting, for the buttons that step it" {
+  tab = open_lathe()
+  tab.click(css(".sizes button:nth-child(4)"))
+  tab.click("Larger by 1 cm")
+  tab.click("Tip")
+  for _ in 0..2 { tab.click("Smaller by 1 cm") }
+  expect shape_of(tab) == "200 60 47 35 20 6" and tab.is_visible("The tip can't be under 6 cm.")
+}
+
+test "on a phone, a finger finds each handle of the narrowest roller" {
+  tab = open_page(
+    "/?rails=orchard.own_100_50_46_42_38_34.0_10.4_36.8_62.12_88.16_114.20_140.24_166.28_192"
+  )
+  tab.resize(340, 700)
+  tab.click("Your own")
+  for (x, y) in [
+    (0.0, 50.0), (12.5, 46.0), (25.0, 42.0), (37.5, 38.0), (50.0, 34.0), (50.0, -85.0),
+  ] {
+    (from, to) = (pixels(tab, x, y), pixels(tab, x + 10.0, y + 8.0))
+    tab.finger_down(css(board), from.0, from.1)
+    tab.finger_move(css(board), to.0, to.1)
+    tab.finger_up()
+  }
+
+  expect shape_of(tab) == "120 58 54 50 46 42"
+}
+
+test "an interrupted touch leaves the roller as it was, and a second finger is ignored" {
+  tab = open_lathe()
+  (waist, tip) = (pixels(tab, 0.0, 60.0), pixels(tab, 100.0, 7.0))
+  tab.finger_down(css(board), waist.0, waist.1, finger: 1)
+  tab.finger_down(css(board), tip.0, tip.1, finger: 2)
+  tab.finger_move(css(board), tip.0, tip.1 - 10.0, finger: 2)
+  tab.finger_move(css(board), waist.0, pixels(tab, 0.0, 70.0).1, finger: 1)
+  expect shape_of(tab) == "200 70 47 34 20 7"
+  tab.cancel_touch()
+  expect shape_of(tab) == "200 60 47 34 20 7"
+}
+
+test "choosing Your own brings the lathe into sight, and it fits any screen" {
+  for width in [320, 390, 700, 1030, 1210] {
+    tab = open_page()
+    tab.resize(width, 640)
+    tab.click("Lemon")
+    tab.click("Your own")
+    wait(1s)
+    box = tab.bounding_box(css(".lathe"))
+    expect (width, 0.0 <= box.y and box.y + box.height <= 641.0) == (width, true)
+    expect not tab.overflows_horizontally(css("html"))
+    expect not tab.overflows_horizontally(css(".lathe header"))
+    tab.close()
+  }
+}
+
+test "a flat waist won't budge, and the verdict says why" {
+  tab = open_lathe()
+  tab.press_in("Quarter", "end")
+  skip(tab)
+  expect shape_of(tab) == "200 60 60 34 20 7" and text_of(tab, ".verdict h3") == "It won't budge"
+  expect text_of(tab, ".verdict p").contains("can't sink there")
+}
