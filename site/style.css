@@ -258,8 +258,9 @@ main { display: grid; }
 .lathe .handle { place-content: center; }
 .lathe .handle[aria-orientation="horizontal"] { cursor: ew-resize; }
 
-.wood { padding: 2px 12px 4px; color: var(--faint); font-size: 0.8rem; line-height: 1.4; text-align: center; }
-.wood p { margin: 0; }
+.wood { display: grid; grid-template: auto auto / 1fr auto; grid-auto-flow: column; padding: 2px 6px 4px 12px; }
+.wood p { margin: 0; color: var(--faint); font-size: 0.8rem; line-height: 1.4; }
+.wood > button { grid-row: span 2; align-self: center; }
 .wood b { color: var(--ink); }
 .wood .stop { min-height: 1.4em; color: #8d2d1d; font-weight: 600; }
 

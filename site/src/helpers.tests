@@ -25,6 +25,12 @@ pub fn settings(tab: BrowserTab, dial: Str) -> Text {
 // The figures under the lathe: the width, and then the radii from the waist out.
 pub fn shape_of(tab: BrowserTab) -> Text { tab.texts(css(".sizes b")).join(" ") }
 
+// Takes a copy of the double cone to 200; 62, 48, 34, 20, 6.
+pub fn turn_a_fatter_cone(tab: BrowserTab) {
+  for handle in ["Waist", "Waist", "Quarter"] { tab.press_in(handle, "up") }
+  tab.press_in("Tip", "down")
+}
+
 pub fn open_lane(tab: BrowserTab, number: Int) { tab.click(css("[role=tab]:nth-child({number})")) }
 
 // What's after "rails=" in a link to the lane as it stands.

@@ -1,12 +1,14 @@
 // The lathe, where a roller of your own is shaped. The drawing's unit is a centimeter, and its
 // origin is the roller's center.
 import icons { Icon }
+import widgets/menus
 import ../bench/sheet { points }
-import ../rules/roller { Roller }
+import ../rules/roller { Roller, stock }
 import ../rules/shape {
   Limit, Setting, Shape, fattest_waist, most_liters, narrowest, thinnest_tip, thinnest_waist,
   widest,
 }
+import ../saved
 import ../workshop
 
 const left = -145.0
@@ -100,6 +102,7 @@ pub view Lathe(shape: Shape) {
       <p class="stop" role="status">
         if @stop is some((limit, roller)) and roller == :own(shape) { {explanation(limit)} }
       </p>
+      <StartFrom/>
     </div>
     <div class="sizes" role="group" aria-label="Sizes in centimeters">
       for setting in Setting.all {
@@ -196,6 +199,22 @@ view Handle(shape: Shape, setting: Setting, ...div) {
     style.max-width="{@room}%"
     ...
   ></div>
+}
+
+view StartFrom() {
+  <menus.Menu class="small">
+    view label() { "Start from" <Icon name={icons.chevron_down}/> }
+    for roller in stock key roller.title() {
+      <menus.MenuItem on.click={workshop.choose_roller(:own(roller.copy_shape()))}>
+        {roller.title()}
+      </menus.MenuItem>
+    }
+    for (lane, shape) in saved.notebook.own_elsewhere(workshop.lane) key lane {
+      <menus.MenuItem on.click={workshop.choose_roller(:own(shape))}>
+        "Yours from {lane.title}"
+      </menus.MenuItem>
+    }
+  </menus.Menu>
 }
 
 // This sets a size to the centimeter, which a finger can't.

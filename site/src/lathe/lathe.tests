@@ -1,5 +1,5 @@
-import test_tabs { BrowserTab, css, wait }
-import ../helpers { open_page, shape_of, skip, text_of }
+import test_tabs { BrowserTab, css, role, wait }
+import ../helpers { open_lane, open_page, shape_of, skip, text_of, turn_a_fatter_cone }
 
 with test_tabs
 
@@ -143,4 +143,69 @@ test "a flat waist won't budge, and the verdict says why" {
   skip(tab)
   expect shape_of(tab) == "200 60 60 34 20 7" and text_of(tab, ".verdict h3") == "It won't budge"
   expect text_of(tab, ".verdict p").contains("can't sink there")
+}
+
+fn start_from(tab: BrowserTab, item: Str) {
+  tab.click("Start from")
+  tab.click(role(:menuitem, item))
+}
+
+test "Start from copies each stock roller, as a step that can be undone" {
+  tab = open_lathe()
+  for (title, shape, liters) in [
+    ("Lemon", "190 56 53 44 30 9", "1,065"),
+    ("Humming top", "150 75 49 29 15 6", "716"),
+    ("Spindle", "260 48 38 28 18 8", "750"),
+    ("Honest log", "180 30 30 30 30 30", "509"),
+    ("Double cone", "200 60 47 34 20 7", "860"),
+  ] {
+    start_from(tab, title)
+    expect shape_of(tab) == shape and text_of(tab, ".wood b") == liters
+  }
+
+  tab.click("Undo")
+  expect shape_of(tab) == "180 30 30 30 30 30"
+}
+
+test "each lane keeps its own roller, and a copy from another leaves that one alone" {
+  tab = open_lathe()
+  turn_a_fatter_cone(tab)
+  tab.click("Lemon")
+  tab.reload()
+  tab.click("Your own")
+  expect shape_of(tab) == "200 62 48 34 20 6"
+  tab.click("Start from")
+  expect tab.count(role(:menuitem)) == 5
+  tab.press("escape")
+
+  open_lane(tab, 6)
+  tab.click("Your own")
+  start_from(tab, "Yours from Orchard Lane")
+  for _ in 0..8 { tab.press_in("Waist", "up") }
+  expect shape_of(tab) == "200 70 48 34 20 6"
+  open_lane(tab, 1)
+  expect shape_of(tab) == "200 62 48 34 20 6"
+  open_lane(tab, 6)
+  tab.click("Start this lane over")
+  expect text_of(tab, ".rollers h3").starts_with("Double cone")
+  tab.click("Your own")
+  expect shape_of(tab) == "200 60 47 34 20 7"
+  open_lane(tab, 1)
+  expect shape_of(tab) == "200 62 48 34 20 6"
+}
+
+test "a roller that isn't in use on its lane can be copied too, and by the keys alone" {
+  tab = open_lathe()
+  turn_a_fatter_cone(tab)
+  tab.click("Lemon")
+  open_lane(tab, 2)
+  tab.click("Your own")
+  tab.press_in("Start from", "enter")
+  for key in ["y", "o", "u", "r", "enter"] { tab.press(key) }
+  expect shape_of(tab) == "200 62 48 34 20 6"
+
+  // A letter that's typed in the menu isn't a shortcut.
+  tab.press_in("Start from", "enter")
+  tab.press("r")
+  expect tab.is_visible("Let it roll")
 }

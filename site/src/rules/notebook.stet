@@ -1,6 +1,7 @@
 // What's kept between visits: each lane's rails and rosettes.
 import json { Json }
 import ./lanes { Lane, Layout }
+import ./shape { Shape }
 import ./trial { Rosette, Trial }
 
 // `spares` has the layouts that were set aside for a link's, with the next to come back first.
@@ -20,6 +21,11 @@ pub fn Notebook.layout(self, lane: Lane) -> Layout {
 
   plan = lane.plan()
   plan.admit(@entries.get(lane)?.layout else plan.start)
+}
+
+// The player's own rollers on the other lanes, whether or not they're in use there.
+pub fn Notebook.own_elsewhere(self, lane: Lane) -> List<(Lane, Shape)> {
+  Lane.all.filter(other => other != lane).filter_map(other => (other, try @layout(other).own()))
 }
 
 pub fn Notebook.keep(edit self, lane: Lane, layout: Layout) {
