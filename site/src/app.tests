@@ -52,3 +52,10 @@ test "nothing that's pressed at random breaks the page" {
   set_time_limit(180s)
   open_page().run_random_steps(60)
 }
+
+test "nor at the lathe" {
+  set_time_limit(180s)
+  tab = open_page()
+  tab.click("Your own")
+  tab.run_random_steps(60)
+}

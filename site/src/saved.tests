@@ -1,5 +1,5 @@
 import test_tabs { css, wait }
-import ./helpers { link_of, open_lane, open_page, settings, skip, text_of }
+import ./helpers { link_of, open_lane, open_page, settings, shape_of, skip, text_of }
 
 with test_tabs
 
@@ -99,6 +99,18 @@ test "a tab that was left open doesn't save its old rails over another's" {
   stale.press_in("Gap at trestle 5", "up")
   busy.reload()
   expect settings(busy, "gap") == "10 46 62 88 115 140 166 192"
+}
+
+test "two tabs take turns at one lathe, and neither saves over the other" {
+  (first, second) = (open_page(), open_page())
+  first.click("Your own")
+  second.press_in("Waist", "up")
+  first.press_in("Width", "up")
+  expect shape_of(second) == "201 61 47 34 20 7" and second.is_disabled("Undo")
+  second.click("Lemon")
+  expect not first.is_visible("The lathe")
+  first.click("Your own")
+  expect shape_of(first) == "201 61 47 34 20 7" and shape_of(second) == shape_of(first)
 }
 
 test "another tab's work on another lane doesn't disturb a run, or its Undo" {

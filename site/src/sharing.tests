@@ -1,5 +1,7 @@
 import test_tabs { BrowserTab, css, open_tab }
-import ./helpers { link_of, open_lane, open_page, settings, skip, text_of }
+import ./helpers {
+  link_of, open_lane, open_page, settings, shape_of, skip, text_of, turn_a_fatter_cone,
+}
 
 with test_tabs
 
@@ -163,4 +165,53 @@ test "a link with a stock roller leaves your own at hand, and sets it aside with
   tab.click("Start this lane over")
   tab.click("Swap with the rails that are set aside")
   expect link_of(tab) == own
+}
+
+test "a roller that you turned is set aside for a link's, even on rails that are as they were found" {
+  tab = open_page()
+  open_lane(tab, 4)
+  tab.click("Your own")
+  turn_a_fatter_cone(tab)
+  tab.click("Double cone")
+  tab.visit("/?rails={culvert}")
+  tab.press_in("Height at trestle 3", "up")
+  tab.reload()
+  expect shape_of(tab) == "230 72 48 30 16 6"
+  tab.click("Swap with the rails that are set aside")
+  expect link_of(tab) == culvert.replace("own_230_72_48_30_16_6", "cone")
+  tab.click("Your own")
+  expect shape_of(tab) == "200 62 48 34 20 6"
+}
+
+type Detour = own_link | stock_link | choose_stock | choose_own | raise | swap | elsewhere | reload
+
+// None of these steps turns a roller on this lane, so none may lose the one that's there.
+test "no links, stock rollers or work on another lane cost you a roller that you turned" {
+  set_time_limit(240s)
+  swap = "Swap with the rails that are set aside"
+  tab = open_page()
+  open_lane(tab, 4)
+  tab.click("Your own")
+  turn_a_fatter_cone(tab)
+  for _ in 0..60 {
+    step = Detour.all[Random.below(Detour.all.size)]
+    match step {
+      :own_link => tab.visit("/?rails={culvert}")
+      :stock_link => tab.visit("/?rails={culvert.replace("own_230_72_48_30_16_6", "top")}")
+      :choose_stock => tab.click("Lemon")
+      :choose_own => tab.click("Your own")
+      :raise => tab.press_in("Height at trestle 3", "up")
+      :swap => if tab.is_visible(swap) { tab.click(swap) }
+      :elsewhere => {
+        open_lane(tab, 1)
+        tab.click("Your own")
+        tab.press_in("Width", "down")
+        open_lane(tab, 4)
+      }
+      :reload => tab.reload()
+    }
+
+    saved = tab.stored(:local, "uphill-notebook") else ""
+    expect (step, saved.contains(`{"width":200,"radii":[62,48,34,20,6]}`)) == (step, true)
+  }
 }
