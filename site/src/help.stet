@@ -2,6 +2,7 @@
 import widgets/dialog
 import widgets/shortcuts
 import ./keys
+import ./rules/shape { fattest_waist, most_liters, narrowest, thinnest_tip, thinnest_waist, widest }
 
 var is_open = false
 
@@ -31,6 +32,28 @@ pub view Help() {
         <li>
           <b>"Posts score once, and only in order."</b>
           " The roller has to pass on rails that are at least as high as the post's blue ribbon."
+        </li>
+      </ul>
+      <h3>"Turning your own roller"</h3>
+      <ul>
+        <li>
+          "Choose " <b>"Your own"</b> ", the last roller, to open the lathe. Its handles set the width, "
+          "and five radii from the waist to the tip. " <b>"Start from"</b>
+          " copies a stock roller, or yours from another lane."
+        </li>
+        <li>
+          <b>"A handle stops at a limit."</b>
+          " The width is {narrowest} to {widest} cm, the waist {thinnest_waist} to {fattest_waist}, "
+          "and the tip at least {thinnest_tip}. It can't be fatter further out, or take more than "
+          "{most_liters.with_commas()} liters of wood."
+        </li>
+        <li>
+          <b>"It only sinks where it tapers."</b>
+          " On a flat stretch, spreading and pinching do nothing to its height."
+        </li>
+        <li>
+          <b>"Each lane keeps its own,"</b>
+          " even while a stock roller is chosen, until you start that lane over."
         </li>
       </ul>
       <h3>"Keys"</h3>

@@ -24,6 +24,8 @@ test "the help opens and closes, and keeps the keys to itself meanwhile" {
   tab = open_page()
   tab.press("?")
   expect tab.is_visible("How can it roll uphill?")
+  expect text_of(tab, ".help")
+    .contains("The width is 100 to 260 cm, the waist 30 to 75, and the tip")
   tab.press("r")
   tab.click("Back to the lane")
   wait(1s)
