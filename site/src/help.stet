@@ -37,7 +37,9 @@ pub view Help() {
       <h3>"Turning your own roller"</h3>
       <ul>
         <li>
-          "Choose " <b>"Your own"</b> ", the last roller, to open the lathe. Its handles set the width, "
+          "Choose "
+          <b>"Your own"</b>
+          ", the last roller, to open the lathe. Its handles set the width, "
           "and five radii from the waist to the tip. " <b>"Start from"</b>
           " copies a stock roller, or yours from another lane."
         </li>

@@ -1,5 +1,5 @@
 // The rollers. Each is solid wood, turned on a lathe, and the same at both ends.
-import ./shape { Shape }
+import ./shape { Shape, it_only_thins_outward }
 import ./units { centimeters, meters, microns_per_cm }
 
 pub type Roller = cone | lemon | top | spindle | log | own(Shape)
@@ -74,6 +74,8 @@ pub fn Roller.is_flat_at(self, gap: Int) -> Bool {
 pub proof fn wider_rails_never_meet_a_fatter_part(roller: Roller, narrow: Int, wide: Int) {
   require 0 <= narrow <= wide <= roller.width() * microns_per_cm
   claim roller.radius_at(wide) <= roller.radius_at(narrow)
+
+  if roller is :own(shape) { it_only_thins_outward(shape, narrow, wide) }
 }
 
 // Only a flat stretch is as fat all the way along.
@@ -82,7 +84,10 @@ pub proof fn a_centimeter_wider_meets_a_thinner_part(roller: Roller, narrow: Int
   require not roller.is_flat_at(narrow)
   claim roller.radius_at(wide) < roller.radius_at(narrow)
 
-  if roller is :own(_) { return }
+  if roller is :own(shape) {
+    it_only_thins_outward(shape, narrow, wide)
+    return
+  }
 
   // Even on the widest roller, a centimeter is over a 300th of the way out.
   (near, far) = (narrow * 100 / roller.width(), wide * 100 / roller.width())
@@ -126,11 +131,11 @@ pub fn Roller.outline(self) -> List<(F64, F64)> {
 // to be as hard to spin. The proofs about speed and spin cover this range.
 pub type Gyration = F64 where 0.1 <= it <= 1.0
 
-// These are worked out by the build, which fails if one is out of range.
+// The stock rollers' are worked out by the build, which fails if one is out of range.
 const gyrations: List<Gyration> = stock.map(roller => Gyration(roller.sum_disks()))
 
 pub fn Roller.gyration(self) -> Gyration {
-  if self is :own(shape) { return Gyration(shape.squared_gyration().sqrt() / 100.0) }
+  if self is :own(shape) { return Gyration(shape.gyration()) }
   gyrations[stock.find(self) else panic("every other roller is in stock")]
 }
 

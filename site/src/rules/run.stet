@@ -6,7 +6,7 @@ import ./rails { Rails }
 import ./roller {
   Roller, a_centimeter_wider_meets_a_thinner_part, wider_rails_never_meet_a_fatter_part,
 }
-import ./seat { cuts_into }
+import ./seat { cuts_into, higher_is_clear_too }
 import ./units { Mark, lane_length, meters, microns_per_cm }
 
 // Other files can't make or change a Run, so every run that's shown keeps these claims.
@@ -123,6 +123,22 @@ pub proof fn never_rolls_where_it_cannot_climb(run: Run, index: Int, point: Mark
   spec (before, after) = (run.instants[index - 1], run.instants[index])
   claim before.seat is none
     or not cuts_into(run.course.rails, run.course.roller, after.mark, before.energy(), point)
+
+  (from, to) = (run.instants[index - 1], run.instants[index])
+  if from.seat is none { return }
+  prove places(run.course, from) and places(run.course, to)
+  prove leads(run.course, from, to) and follows(from, to)
+  if to.seat is some(seat) {
+    prove seat.height <= from.energy()
+    higher_is_clear_too(
+      run.course.rails,
+      run.course.roller,
+      to.mark,
+      seat.height,
+      from.energy(),
+      point,
+    )
+  }
 }
 
 // The speed and spin that are shown have the energy that's counted, and go with the rolling radius

@@ -111,6 +111,48 @@ pub proof fn narrow_gaps_raise_it(
   )
 }
 
+// If the point that holds it on the pinched rails met just as fat a part of it on the wide ones, as
+// it does anywhere on one flat stretch, then the pinch hasn't raised it.
+pub proof fn a_flat_stretch_is_not_raised(
+  narrow: Rails,
+  wide: Rails,
+  roller: Roller,
+  low: Seat,
+  high: Seat,
+) {
+  require narrow.is_pinched_from(wide, 0)
+  require seat_at(wide, roller, low.mark) == low, seat_at(narrow, roller, low.mark) == high
+  require roller.spans(wide.gap_at(high.contact))
+  require roller.radius_at(wide.gap_at(high.contact)) == high.radius
+  claim high.height == low.height
+
+  narrow_gaps_raise_it(narrow, wide, roller, low.mark, 0)
+  a_pinch_holds_between_trestles(narrow, wide, 0, high.contact)
+  prove not cuts_into(wide, roller, low.mark, low.height, high.contact)
+  rail = wide.height_at(high.contact)
+  across = (high.contact - low.mark) * microns_per_cm
+  a_fatter_circle_sits_higher(
+    across,
+    high.height - rail,
+    high.radius,
+    low.height + 1 - rail,
+    high.radius,
+  )
+}
+
+// A point that's clear of the roller stays clear if the roller is lifted.
+pub proof fn higher_is_clear_too(
+  rails: Rails,
+  roller: Roller,
+  mark: Mark,
+  low: Int,
+  high: Int,
+  point: Mark,
+) {
+  require low <= high, not cuts_into(rails, roller, mark, low, point)
+  claim not cuts_into(rails, roller, mark, high, point)
+}
+
 // A point is inside one circle if it's `up` below the center, and outside a circle that's at least
 // as big if it's `clear` below.
 proof fn a_fatter_circle_sits_higher(across: Int, up: Int, radius: Int, clear: Int, fatter: Int) {

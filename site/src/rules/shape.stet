@@ -38,9 +38,11 @@ fn broken_limit(width: Int, radii: [Int; 5]) -> Limit? {
 // The radius of the two circles that are `gap` apart.
 pub fn Shape.radius_at(self, gap: Int) -> Int {
   require 0 <= gap <= @width * microns_per_cm
+  claim @radii[4] * microns_per_cm <= result <= @radii[0] * microns_per_cm
 
   (stretch, along) = @place_of(gap)
   (inner, outer) = (@radii[stretch], @radii[stretch + 1])
+  proof falls_evenly(inner - outer, @width, along, along)
   inner * microns_per_cm - (inner - outer) * along / @width
 }
 
@@ -55,15 +57,24 @@ pub fn Shape.is_flat_at(self, gap: Int) -> Bool {
 // Which stretch a gap meets, and how far along it, on a scale that makes it the roller's width
 // long.
 fn Shape.place_of(self, gap: Int) -> (Int, Int) {
+  require 0 <= gap <= @width * microns_per_cm
+  claim 0 <= result.0 <= 3 and 0 <= result.1 <= @width * 10_000
+  claim result.0 == 3 or result.1 < @width * 10_000
+  claim result.0 * @width * 10_000 + result.1 == 4 * gap
+
   length = @width * microns_per_cm
   stretch = min(4 * gap / length, 3)
   (stretch, 4 * gap - stretch * length)
 }
 
-// The square of its radius of gyration, in square centimeters. A disk's is half its radius squared,
-// and each counts by its weight.
-pub fn Shape.squared_gyration(self) -> F64 {
-  F64(3 * sum_stretches(@radii, fourth_powers)) / F64(10 * sum_stretches(@radii, squares))
+// Its radius of gyration, in meters. The square of a disk's is half that of its radius, and each
+// disk counts by its weight.
+pub fn Shape.gyration(self) -> F64 {
+  claim 0.1 <= result <= 1.0
+
+  squared = F64(3 * sum_stretches(@radii, fourth_powers)) / F64(10 * sum_stretches(@radii, squares))
+  prove 101.0 <= squared <= 9000.0
+  squared.sqrt() / 100.0
 }
 
 // The wood that it takes, rounded up.
@@ -164,4 +175,42 @@ spec fn breaks(width: Int, radii: [Int; 5], limit: Limit) -> Bool {
 
 pub proof fn every_shape_keeps_the_limits(shape: Shape) {
   claim keeps_the_limits(shape.width, shape.radii)
+}
+
+// The outline runs straight from each radius to the next, to within a micrometer. `along` is how
+// much wider the gap is than at the first of them, in quarters of a micrometer.
+pub proof fn its_outline_runs_straight(shape: Shape, stretch: Int, gap: Int) {
+  spec along = 4 * gap - stretch * shape.width * 10_000
+
+  require 0 <= stretch <= 3, 0 <= along <= shape.width * 10_000
+
+  spec (inner, outer) = (shape.radii[stretch], shape.radii[stretch + 1])
+  spec fall = inner * 10_000 - shape.radius_at(gap)
+  claim fall * shape.width <= (inner - outer) * along < (fall + 1) * shape.width
+  claim if along < shape.width * 10_000 { shape.is_flat_at(gap) == (inner == outer) }
+}
+
+pub proof fn it_only_thins_outward(shape: Shape, narrow: Int, wide: Int) {
+  require 0 <= narrow <= wide <= shape.width * microns_per_cm
+  claim shape.radius_at(wide) <= shape.radius_at(narrow)
+  claim if narrow + 10_000 <= wide and not shape.is_flat_at(narrow) {
+    shape.radius_at(wide) < shape.radius_at(narrow)
+  }
+
+  ((first, near), (last, far)) = (shape.place_of(narrow), shape.place_of(wide))
+  falls_evenly(
+    shape.radii[first] - shape.radii[first + 1],
+    shape.width,
+    near,
+    if first == last { far } else { near },
+  )
+  falls_evenly(shape.radii[last] - shape.radii[last + 1], shape.width, far, far)
+}
+
+// How much of its fall a stretch has made, at two places along it.
+proof fn falls_evenly(fall: Int, width: Int, near: Int, far: Int) {
+  require 0 <= fall <= 69, 100 <= width <= 260, 0 <= near <= far <= width * 10_000
+  claim 0 <= fall * near / width <= fall * far / width <= fall * 10_000
+  claim if fall > 0 and near < width * 10_000 { fall * near / width < fall * 10_000 }
+  claim if fall > 0 and near + width <= far { fall * near / width < fall * far / width }
 }
