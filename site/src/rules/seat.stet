@@ -128,6 +128,8 @@ pub proof fn a_flat_stretch_is_not_raised(
 
   narrow_gaps_raise_it(narrow, wide, roller, low.mark, 0)
   a_pinch_holds_between_trestles(narrow, wide, 0, high.contact)
+
+  // That same point would cut into it on the wide rails, were it any lower there.
   prove not cuts_into(wide, roller, low.mark, low.height, high.contact)
   rail = wide.height_at(high.contact)
   across = (high.contact - low.mark) * microns_per_cm

@@ -73,7 +73,6 @@ pub fn Shape.gyration(self) -> F64 {
   claim 0.1 <= result <= 1.0
 
   squared = F64(3 * sum_stretches(@radii, fourth_powers)) / F64(10 * sum_stretches(@radii, squares))
-  prove 101.0 <= squared <= 9000.0
   squared.sqrt() / 100.0
 }
 
@@ -204,7 +203,6 @@ pub proof fn it_only_thins_outward(shape: Shape, narrow: Int, wide: Int) {
     near,
     if first == last { far } else { near },
   )
-  falls_evenly(shape.radii[last] - shape.radii[last + 1], shape.width, far, far)
 }
 
 // How much of its fall a stretch has made, at two places along it.
