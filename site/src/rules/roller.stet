@@ -6,22 +6,42 @@ pub type Roller = cone | lemon | top | spindle | log | own(Shape)
 
 pub const stock: List<Roller> = [:cone, :lemon, :top, :spindle, :log]
 
-// The width is from tip to tip, and `waist` and `tip` are radii. All are in centimeters. The tips
-// are blunt, since a roller that sank to a true point would spin there and never arrive anywhere.
-data Sizes { width: Int, waist: Int, tip: Int }
-
-table sizes(roller: Roller) -> Sizes {
-  :cone       => Sizes { width: 200, waist: 60, tip: 7 }
-  :lemon      => Sizes { width: 190, waist: 56, tip: 9 }
-  :top        => Sizes { width: 150, waist: 75, tip: 6 }
-  :spindle    => Sizes { width: 260, waist: 48, tip: 8 }
-  :log        => Sizes { width: 180, waist: 30, tip: 30 }
-  :own(shape) => Sizes { width: shape.width, waist: shape.radii[0], tip: shape.radii[4] }
+// From tip to tip, in centimeters.
+pub fn Roller.width(self) -> Int {
+  match self {
+    :cone => 200
+    :lemon => 190
+    :top => 150
+    :spindle => 260
+    :log => 180
+    :own(shape) => shape.width
+  }
 }
 
-pub fn Roller.width(self) -> Int { sizes(self).width }
-pub fn Roller.waist(self) -> Int { sizes(self).waist }
-pub fn Roller.tip(self) -> Int { sizes(self).tip }
+// This and the tip are radii, in centimeters.
+pub fn Roller.waist(self) -> Int {
+  match self {
+    :cone => 60
+    :lemon => 56
+    :top => 75
+    :spindle => 48
+    :log => 30
+    :own(shape) => shape.radii[0]
+  }
+}
+
+// The tips are blunt, since a roller that sank to a true point would spin there and never arrive
+// anywhere.
+pub fn Roller.tip(self) -> Int {
+  match self {
+    :cone => 7
+    :lemon => 9
+    :top => 6
+    :spindle => 8
+    :log => 30
+    :own(shape) => shape.radii[4]
+  }
+}
 
 pub fn Roller.title(self) -> Str {
   match self {
