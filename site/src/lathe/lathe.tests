@@ -83,6 +83,21 @@ test "the keys turn it, and each limit is named" {
   }
 }
 
+// The gap's drawing has 0.54 units to a centimeter along the lane, and 0.6 across it from 94.
+test "every drawing of the roller has the corner that was just turned" {
+  tab = open_lathe()
+  tab.press_in("Quarter", "end")
+  for (drawing, corner) in [
+    (".lathe polygon", " 25,60 "),
+    (".end-view polygon", " 25,60 "),
+    ("[aria-pressed=true] polygon", " 25,60 "),
+    (".shadow", " 32.4,109 "),
+  ] {
+    expect (drawing, (tab.attribute(css(drawing), "points") else "").contains(corner))
+      == (drawing, true)
+  }
+}
+
 test "a number selects its setting, for the buttons that step it" {
   tab = open_lathe()
   tab.click(css(".sizes button:nth-child(4)"))
