@@ -5,9 +5,9 @@ and choose the roller. Each run is shown over a baffled farmer's shoulder, and t
 round to the side and draws the center's true path.
 
 Press **Let it roll** to see the trick. Then drag the yellow handles to spread, pinch, raise and
-lower the rails, or use the arrow keys. There are five rollers, and eight lanes with three rosettes
-each. Your rails and rosettes are kept in the browser, and a layout can be shared as a link. The
-**?** button explains the rest.
+lower the rails, or use the arrow keys. There are five stock rollers, a lathe to turn your own on,
+and eight lanes with three rosettes each. Your rails, rollers and rosettes are kept in the browser,
+and a layout can be shared as a link. The **?** button explains the rest.
 
     stet run --watch    # serves it at http://127.0.0.1:8080
     stet test           # needs Chromium, for the page tests
@@ -26,8 +26,9 @@ Choose **Your own**, the sixth roller, and a lathe opens to shape it on.
 - **The limits.** The width is 100 to 260, the waist 30 to 75, and the tip at least 6. No radius is
   larger than the one nearer the waist. It holds at most 1,100 liters of wood, which is shown
   rounded up.
-- **A handle changes only its own setting.** Drag it, or use the arrow keys. It stops at the last
-  centimeter that keeps every limit, and the lathe says which limit stopped it.
+- **A handle changes only its own setting.** Drag it, use the arrow keys, or press its number and
+  then − or +. It stops at the last centimeter that keeps every limit, and the lathe says which
+  limit stopped it.
 - **Start from** copies a stock roller, to the nearest centimeter with halves up, or your own roller
   from another lane. If a lane has none of your own yet, choosing Your own copies the one in use.
 - **It rolls by the same rules** as the others, and wins the same rosettes. On a flat stretch of its
@@ -70,19 +71,21 @@ Choose **Your own**, the sixth roller, and a lathe opens to shape it on.
 ## The rules, and what's proved
 
 A run is worked out a centimeter at a time, with heights and energies in whole micrometers. These
-are proved for every roller and every setting of the rails, at each of those steps. laws.stet says
-what a step has to do.
+are proved for every roller, including any that you can turn, and every setting of the rails, at
+each of those steps. laws.stet says what a step has to do.
 
 - **Its height and rolling radius come from where it touches.** There's a point of the rails on
   its underside, to within a micrometer, and its rolling radius is its profile's at that point's
   gap. No other point cuts into it. The rails run straight between trestles, and are looked at once
   a centimeter. (`seat.stet`, `rails.stet`)
 - **Narrow gaps raise it.** Pinching any trestles never lowers it or drops it, and pinching them
-  all raises any roller but the log. A wider gap never meets a fatter part of it. (`seat.stet`,
-  `roller.stet`)
+  all raises it, unless the point that held it then meets a flat stretch. Of the stock rollers, only
+  the log is flat. If the point that holds it after a pinch met the same flat stretch before, it
+  hasn't risen at all. A wider gap never meets a fatter part of it. (`seat.stet`, `roller.stet`)
 - **Wide gaps trade travel for spin.** On the rails, its speed is its spin times the rolling radius
   that it has just then, to within 0.01 mm a second. Where it touches wider rails, no less of its
-  motion is spin. If they're a centimeter wider, more is, but for the log. (`run.stet`)
+  motion is spin. If they're a centimeter wider, more is, unless the narrower ones met a flat
+  stretch. (`run.stet`)
 - **Its total energy never rises,** so its center never gets above where it was let go. The speed
   and spin that are worked out from that energy add up to it again. (`run.stet`)
 - **It never stops or turns back with energy to spare.** Each centimeter costs just what resistance,
@@ -115,6 +118,14 @@ what a step has to do.
 - **Rails that are set aside stay in the notebook.** Setting aside and swapping lose no layout or
   rosette, and nor does keeping or awarding touch those that are set aside. That the page sets yours
   aside in time is only tested. (`notebook.stet`)
+- **A roller of your own keeps every limit,** since its type refuses any that doesn't, whenever one
+  is made or read. It refuses no sizes that do keep them. Its outline runs straight between its
+  radii, to within a micrometer. (`shape.stet`)
+- **Turning changes just one setting,** and only toward the size that's asked for. It stops short
+  only if the next centimeter would break a limit, and then it names one that would. (`shape.stet`)
+- **Choosing a stock roller keeps your own,** and so does setting the rails. Keeping one lane's
+  layout changes no other lane's. That the page goes by these rules when it follows a link is only
+  tested. (`lanes.stet`, `dials.stet`, `notebook.stet`)
 - **The farmer only says that it's coming back if it does,** and that it has rolled uphill if it's
   at the top of the lane, on rails higher than the first. (`mood.stet`)
 
@@ -123,8 +134,8 @@ storage, and none says that the code can't panic.
 
 ## What's checked as it's built or run
 
-- The build checks that each roller's radius of gyration is from 10 cm to 1 m, which the proofs
-  about speed and spin rely on.
+- The build checks that each stock roller's radius of gyration is from 10 cm to 1 m, which the
+  proofs about speed and spin rely on. For a roller of your own, that's proved.
 - Each award checks that its trial was run on that lane.
 
 ## What's only tested
@@ -134,16 +145,22 @@ storage, and none says that the code can't panic.
 - How long each step takes, which is what Brisk is judged on. It's only proved that time never runs
   back. On generated rails, each rolling step's time is compared with its length and speed. From
   half a meter on, four runs' times are within 2% of a separate, finer model's.
-- The exact shape of each profile, and that looking at the rails every millimeter would change the
+- The exact shape of each stock profile, and that looking at the rails every millimeter would change the
   roller's height by less than one. That leaves out the edge of a hole, where the rails end for the
-  roller at the last whole centimeter, and steep ones can leave it a centimeter too low.
+  roller at the last whole centimeter, and steep ones can leave it a centimeter too low. It
+  leaves out a corner of your own roller too, which can fall between two centimeters. On 5,000
+  random rollers and rails, that cost 6 mm at worst.
+- The liters that the lathe shows, and your own roller's resistance to spin, which are compared with
+  a stack of thin disks.
+- The copies that Start from makes, reading and writing links, and that old saves still open.
+- What the verdict says, and that the water settles.
 - Which gaps each lane fixes, that all 24 rosettes can be won, and that one known answer to Brisk
   isn't Lofty, nor one to Lofty Brisk, except on Mill Rise.
 - That a run which is played to its end is shown from the side too, unless a view was picked.
 - That the page runs and keeps the layout that it draws, which is checked after every event of every
   page test, and that it awards rosettes when a run ends and not before.
 - All that's shown, including the roller's place between two steps. Page tests read back the
-  gauges, posts and verdicts, the two drawings, and the canvas's pixels for the path, the roller,
+  gauges, posts and verdicts, the three drawings, and the canvas's pixels for the path, the roller,
   its contact, the posts and the rails. They also try interrupted drags, two fingers, two tabs,
   damaged links and saves, and a phone's screen.
 
@@ -157,10 +174,12 @@ It's all in site/src.
   spare.stet and motion_proofs.stet are only for the prover. The laws repeat some of motion.stet's
   figures on purpose, so a change to the physics has to be made in both.
 - scene/ paints the canvas, through one camera that takes both views.
-- bench/ has the two drawings with handles, and panel/ has the goals and the rollers.
+- bench/ has the two drawings with handles, lathe/ has the lathe, and panel/ has the goals and the
+  rollers.
 - workshop.stet holds the layout, show.stet plays the run back, and saved.stet keeps the notebook.
 
-The page uses Stet's look, icons, tabs, dialog, toasts, tooltips, shortcuts and undo. It leaves
-extra/gestures, which pans and zooms a whole picture, and widgets/range_slider, whose two thumbs are
-independent, since a handle here moves one point of a drawing. The posts are a short list in a fixed
-order, so they aren't an extra/data_table.
+The page uses Stet's look, icons, tabs, dialog, menus, toasts, tooltips, shortcuts and undo. It
+leaves extra/gestures, which pans and zooms a whole picture, and widgets/range_slider, whose two
+thumbs are independent, since a handle here moves one point of a drawing. The posts are a short list
+in a fixed order, so they aren't an extra/data_table. The lathe isn't a dialog, which would cover
+the drawings that follow it.
