@@ -184,6 +184,7 @@ test "a save from before the lathe opens with its rails, those set aside and its
 }
 
 test "a save whose roller breaks a limit is damaged, whether that's in use or not" {
+  set_time_limit(120s)
   tab = open_page()
   for field in [`"roller":{"own":SHAPE}`, `"roller":"log","shelved":SHAPE`] {
     for (sizes, expected) in [

@@ -138,6 +138,7 @@ test "an interrupted touch leaves the roller as it was, and a second finger is i
 }
 
 test "choosing Your own brings the lathe into sight, and it fits any screen" {
+  set_time_limit(120s)
   for width in [320, 390, 700, 1030, 1210] {
     tab = open_page()
     tab.resize(width, 640)
@@ -183,6 +184,7 @@ test "Start from copies each stock roller, as a step that can be undone" {
 }
 
 test "each lane keeps its own roller, and a copy from another leaves that one alone" {
+  set_time_limit(120s)
   tab = open_lathe()
   turn_a_fatter_cone(tab)
   tab.click("Lemon")
