@@ -16,6 +16,32 @@ and a layout can be shared as a link. The **?** button explains the rest.
 
 It's written in Stet, whose pages are experimental. It has only been tried in Chromium.
 
+## A question for the owner
+
+**Is it right that changing the rails under or behind the roller ends the run?** You asked for a
+change of any trestle to pause it. But raising or pinching the rails under the roller would lift it,
+and its total energy never rises. Lowering them would leave it in the air. After a change behind it,
+its speed, its clock and its posts would come from rails that the drawings no longer show, and could
+win rosettes that no one set of rails earned. So those changes put it back at the foot. They could
+instead take it back just to where the old and new runs part.
+
+## Adjusting the rails during a run
+
+- **Changing a trestle ahead of the roller pauses the run.** The roller keeps its place, and so do
+  the clock, the camera and the lit posts. **Carry on** takes it on, over the rails as they now are.
+- **It's the same** by drag, arrow key, − and +, and for Undo or Redo of such a change. It works
+  while the run is playing or paused, in either view, and after the time is slid back from the end.
+  The change is saved and undone like any other.
+- **The time slider then covers the run on the new rails.** Any verdict is cleared, and the new one
+  comes at the end, with its rosettes.
+- **A change that would have altered the run so far ends it,** and the page says why. A trestle moves
+  the rails as far as its neighbors, and the roller can touch them a little ahead of its axle. So
+  it's usually too late once the roller gets to the trestle before. Slide the time back first, and
+  the run is kept.
+- **These always put the roller back at the foot:** choosing or turning a roller, Start this lane
+  over, a link, Undo or Redo of any of those, a swap and another tab's change. So does any change
+  while the roller is being taken back for a showing, or once it has come to its end.
+
 ## The lathe
 
 Choose **Your own**, the sixth roller, and a lathe opens to shape it on.
@@ -39,6 +65,9 @@ Choose **Your own**, the sixth roller, and a lathe opens to shape it on.
   this lane over** clears it.
 - **A link carries the roller in use,** as in `own_230_72_48_30_16_6`: the width, and then the radii
   from the waist out. A link whose roller breaks a limit is refused whole.
+- **Put away** hides the lathe, and gives the picture its full width. It stays away, on every lane,
+  until you press Your own or reload. Putting it away or bringing it back never changes your roller,
+  your run or what Undo does.
 
 ## Where the brief was open
 
