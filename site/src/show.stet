@@ -1,7 +1,10 @@
 // Plays the run back.
+import widgets/toasts
+import ./rules/adjusting { is_same_so_far }
 import ./rules/noises { noises }
 import ./rules/pose { pose_at }
 import ./rules/reel { Reel, Viewpoint }
+import ./rules/trial { Trial }
 import ./saved
 import ./sound
 import ./workshop
@@ -25,6 +28,18 @@ pub fn roll_or_pause() {
 pub fn reset() { @reel.reset() }
 pub fn look_from(viewpoint: Viewpoint) { @reel.look_from(viewpoint) }
 pub fn toggle_pace() { @is_fast = not @is_fast }
+
+// A trestle has just changed, and `watched` is the trial from before that.
+pub fn follow_adjustment(watched: Trial) {
+  if @reel.cue != :rolling {
+    @reel.reset()
+  } else if is_same_so_far(watched, workshop.trial, @reel.seconds) {
+    @reel.hold()
+  } else {
+    @reel.reset()
+    toasts.show("The roller had already reached those rails, so it's back at the foot.")
+  }
+}
 
 pub fn seek(seconds: F64) {
   @reel.seek(seconds, @length)

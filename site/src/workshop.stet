@@ -10,6 +10,13 @@ import ./rules/trial { Trial }
 import ./saved
 import ./show
 
+// What a step changes. Only a trestle's can keep the run, and the same goes for undoing it. Two
+// layouts don't show which it was, since starting over may move just one trestle too.
+pub type Part = trestle | roller | whole
+
+data Version { layout: Layout, last_changed: Part }
+data Drag { part: Part, before: Layout }
+
 pub var lane = saved.notebook.open
 pub var layout = saved.notebook.layout(saved.notebook.open)
 pub var selected: TrestleIndex = 3
@@ -20,14 +27,17 @@ var kept = saved.notebook.layout(saved.notebook.open)
 // A link's rails have been set up, and nothing has yet been saved over the player's own.
 var is_borrowing = false
 
-var history = undo.History<Layout>.new()
+var history = undo.History<Version>.new()
 
-// While a handle is being dragged, this is the layout from before. The whole drag is one step.
-var before_drag: Layout? = none
+// This is for the step that Undo would take back.
+var last_changed = Part.whole
+
+// The whole of a handle's drag is one step.
+var open_drag: Drag? = none
 
 pub live plan = @lane.plan()
 pub live trial = Trial(@plan, @layout)
-pub live is_dragging = @before_drag is not none
+pub live is_dragging = @open_drag is not none
 pub live can_undo = @history.can_undo()
 pub live can_redo = @history.can_redo()
 
@@ -58,9 +68,9 @@ pub fn borrow(next: Lane, linked: Layout) {
   open(next)
   borrowed = Layout { ..@layout.with_roller(linked.roller), rails: linked.rails }
   if borrowed == @layout { return }
-  @history.record(@layout)
+  record(:whole, @layout)
   @is_borrowing = true
-  put(borrowed)
+  put(:whole, borrowed)
 }
 
 pub fn swap() {
@@ -71,69 +81,80 @@ pub fn swap() {
 
 pub fn select(index: TrestleIndex) { @selected = index }
 
-pub fn set(dial: Dial, index: TrestleIndex, cm: Int) { change(turned(dial, index, cm)) }
+pub fn set(dial: Dial, index: TrestleIndex, cm: Int) { change(:trestle, turned(dial, index, cm)) }
 
 pub fn nudge(dial: Dial, index: TrestleIndex, cm: Int) {
   set(dial, index, dial.setting(@layout, index) + cm)
 }
 
-pub fn choose_roller(roller: Roller) { change(@layout.with_roller(roller)) }
-pub fn start_over() { change(@plan.start) }
+pub fn choose_roller(roller: Roller) { change(:roller, @layout.with_roller(roller)) }
+pub fn start_over() { change(:whole, @plan.start) }
 
 // Shapes your own roller, as one step. Returns the limit that stopped it, if one did.
 pub fn turn(setting: Setting, cm: Int) -> Limit? {
-  begin_drag()
+  begin_drag(:roller)
   limit = drag_shape(setting, cm)
   end_drag()
   limit
 }
 
-pub fn begin_drag() {
+pub fn begin_drag(part: Part) {
   end_drag()
-  @before_drag = @layout
+  @open_drag = Drag { part, before: @layout }
 }
 
 pub fn drag(dial: Dial, index: TrestleIndex, cm: Int) {
-  if @is_dragging { put(turned(dial, index, cm)) }
+  if @open_drag?.part == :trestle { put(:trestle, turned(dial, index, cm)) }
 }
 
 pub fn drag_shape(setting: Setting, cm: Int) -> Limit? {
-  if not @is_dragging { return none }
+  if @open_drag?.part != :roller { return none }
   :own(held) = @layout.roller else return none
   var shape = held
   limit = shape.turn(setting, cm)
-  put(@layout.with_roller(:own(shape)))
+  put(:roller, @layout.with_roller(:own(shape)))
   limit
 }
 
 pub fn end_drag() {
-  before = @before_drag.take() else return
-  if before == @layout { return }
-  @history.record(before)
+  ended = @open_drag.take() else return
+  if ended.before == @layout { return }
+  record(ended.part, ended.before)
   keep()
 }
 
-pub fn cancel_drag() { put(@before_drag.take() else return) }
+pub fn cancel_drag() {
+  canceled = @open_drag.take() else return
+  put(canceled.part, canceled.before)
+}
 
 pub fn undo_change() {
   end_drag()
-  if @history.undo(edit @layout) { retrace() }
+  var version = Version { layout: @layout, last_changed: @last_changed }
+  if @history.undo(edit version) { retrace(@last_changed, version) }
 }
 
 pub fn redo_change() {
   end_drag()
-  if @history.redo(edit @layout) { retrace() }
+  var version = Version { layout: @layout, last_changed: @last_changed }
+  if @history.redo(edit version) { retrace(version.last_changed, version) }
 }
 
-fn retrace() {
+fn record(part: Part, before: Layout) {
+  @history.record(Version { layout: before, last_changed: @last_changed })
+  @last_changed = part
+}
+
+fn retrace(part: Part, to: Version) {
+  put(part, to.layout)
+  @last_changed = to.last_changed
   keep()
-  show.reset()
 }
 
 // Starts afresh from the notebook's layout.
 fn load() {
   @kept = saved.notebook.layout(@lane)
-  (@layout, @before_drag, @is_borrowing) = (@kept, none, false)
+  (@layout, @open_drag, @is_borrowing) = (@kept, none, false)
   @history.clear()
   show.reset()
 }
@@ -156,16 +177,17 @@ fn turned(dial: Dial, index: TrestleIndex, cm: Int) -> Layout {
 }
 
 // Makes a change that Undo can take back.
-fn change(next: Layout) {
-  begin_drag()
-  put(next)
+fn change(part: Part, next: Layout) {
+  begin_drag(part)
+  put(part, next)
   end_drag()
 }
 
-// A run that's being shown belongs to the old rails, so any change ends it.
-fn put(next: Layout) {
+// A run that's being shown belongs to the old layout, so the show has to hear of every change.
+fn put(part: Part, next: Layout) {
   admitted = @plan.admit(next)
   if admitted == @layout { return }
+  watched = @trial
   @layout = admitted
-  show.reset()
+  if part == :trestle { show.follow_adjustment(watched) } else { show.reset() }
 }

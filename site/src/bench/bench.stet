@@ -17,7 +17,7 @@ pub view Bench(dial: Dial) {
   fn take_hold(event: PointerEvent) {
     index = @pressed.take() else return
     if event.button != 0 or workshop.is_dragging { return }
-    workshop.begin_drag()
+    workshop.begin_drag(:trestle)
     @grip = Grip {
       index,
       pointer: event.id,

@@ -127,11 +127,11 @@ test "the keys move a handle, but not the foot of the hill" {
   expect settings(tab, "height") == "0 -30 8 12 16 20 24 37" and tab.is_disabled("Raise by 1 cm")
 }
 
-test "a change in the middle of a run puts the roller back" {
+test "a change under the roller in the middle of a run puts it back" {
   tab = open_page()
   tab.click("Let it roll")
   wait(3s)
-  tab.press_in("Gap at trestle 4", "up")
+  tab.press_in("Gap at trestle 2", "up")
   wait(1s)
   expect text_of(tab, ".clock") == "0.0 s" and tab.is_visible("Let it roll")
 }

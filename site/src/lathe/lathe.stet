@@ -43,7 +43,7 @@ pub view Lathe(shape: Shape) {
   fn take_hold(event: PointerEvent) {
     setting = @pressed.take() else return
     if event.button != 0 or workshop.is_dragging { return }
-    workshop.begin_drag()
+    workshop.begin_drag(:roller)
     @grip = Grip { setting, pointer: event.id, size: shape.size(setting), from: place_of(event) }
   }
 

@@ -48,12 +48,13 @@ test "the water settles after the run's end, even in a pause, and at once if you
   expect reel.calm(10.0) == 1.0 and skipped.calm(10.0) == 1.0
 }
 
-type Press = start | reset | look(Viewpoint) | seek(u8) | skip | toggle | wait(u8)
+type Press = start | reset | hold | look(Viewpoint) | seek(u8) | skip | toggle | wait(u8)
 
 fn press(edit reel: Reel, step: Press) {
   match step {
     :start => reel.start()
     :reset => reel.reset()
+    :hold => if reel.cue == :rolling { reel.hold() }
     :look(viewpoint) => reel.look_from(viewpoint)
     :seek(tenths) => reel.seek(F64(tenths) / 10.0, 10.0)
     :skip => reel.skip_to_end(10.0)

@@ -1,0 +1,118 @@
+import test_tabs { BrowserTab, becomes_true, css, wait }
+import ./helpers { open_page, settings, skip, text_of }
+
+with test_tabs
+
+const culvert =
+  "/?rails=culvert.own_230_72_48_30_16_6.0_10.4_50.10_100.18_160.26_230.28_190.30_190.32_190"
+
+// All that the page says of where the run has got to.
+fn moment(tab: BrowserTab) -> List<Text> {
+  [".clock", ".gauges dd", ".posts .scored", ".segmented [aria-pressed=true]"].map(
+    selector => text_of(tab, selector)
+  ) + ["cx", "cy"].map(axis => tab.attribute(css(".hub"), axis) else panic("no hub"))
+}
+
+fn carry_on_to_the_verdict(tab: BrowserTab) -> Text {
+  tab.click("Carry on")
+  expect becomes_true(12s, () => tab.count(css(".verdict")) == 1)
+  text_of(tab, ".verdict p")
+}
+
+test "a trestle is raised ahead of a paused roller, which carries on over it" {
+  set_time_limit(120s)
+  tab = open_page()
+  tab.click("Let it roll")
+  wait(5500ms)
+  tab.click("Pause")
+  before = moment(tab)
+  expect text_of(tab, ".clock") == "5.5 s" and text_of(tab, ".posts .number") == "5.0 s"
+  tab.press_in("Height at trestle 8", "shift+up")
+  tab.press("up")
+  tab.click("Raise by 1 cm")
+  wait(1s)
+  expect moment(tab) == before
+
+  expect carry_on_to_the_verdict(tab) == "The rails went up 40.0 cm. The center went down 8.2 cm."
+  expect text_of(tab, ".posts .number") == "5.0 s | 7.1 s | 10.2 s"
+  expect text_of(tab, ".rosettes .won b") == "Uphill | Lofty"
+  expect becomes_true(25s, () => tab.is_visible("Roll again"))
+  expect text_of(tab, ".gauges dd").starts_with("up 40.0 cm | down 8.2 cm")
+  tab.reload()
+  expect settings(tab, "height").ends_with(" 40")
+}
+
+// Moves the pointer to where the seventh trestle's far rail would be, at this gap.
+fn point_at_gap(tab: BrowserTab, cm: F64) {
+  board = css(".bench-gap .board")
+  scale = tab.bounding_box(board).width / 450.0
+  tab.point_at(board, 368.0 * scale, (94.0 - 0.3 * cm) * scale)
+}
+
+// Drags that gap from 166 to 210 while the run plays, and leaves the pointer down.
+fn spread_on_the_way() -> BrowserTab {
+  tab = open_page()
+  tab.click("Let it roll")
+  point_at_gap(tab, 166.0)
+  tab.pointer_down()
+  wait(3s)
+  expect tab.is_visible("Pause") and text_of(tab, ".clock") == "3.0 s"
+  before = moment(tab)
+  for cm in [175.0, 210.0] {
+    point_at_gap(tab, cm)
+    wait(1s)
+    expect tab.is_visible("Carry on") and moment(tab) == before
+  }
+
+  expect settings(tab, "gap").ends_with(" 210 192")
+  tab
+}
+
+test "a drag pauses the run as the gap first changes, and the roller then drops through it" {
+  set_time_limit(120s)
+  tab = spread_on_the_way()
+  tab.pointer_up()
+  expect carry_on_to_the_verdict(tab).starts_with("At 5.86 m the gap")
+  expect text_of(tab, ".posts .number") == "5.0 s | 7.1 s" and text_of(tab, ".rosettes .won") == ""
+}
+
+test "Undo and Redo of that drag leave the run paused where it was" {
+  set_time_limit(120s)
+  tab = spread_on_the_way()
+  tab.pointer_up()
+  before = moment(tab)
+  for (button, gap) in [("Undo", 166), ("Redo", 210), ("Undo", 166)] {
+    tab.click(button)
+    expect settings(tab, "gap").ends_with(" {gap} 192")
+    expect tab.is_visible("Carry on") and moment(tab) == before
+  }
+
+  expect carry_on_to_the_verdict(tab) == "The rails went up 28.0 cm. The center went down 20.2 cm."
+  expect text_of(tab, ".posts .number") == "5.0 s | 7.1 s | 10.1 s"
+  expect text_of(tab, ".rosettes .won b") == "Uphill"
+}
+
+test "so does abandoning it" {
+  tab = spread_on_the_way()
+  before = moment(tab)
+  tab.press("escape")
+  expect settings(tab, "gap").ends_with(" 166 192")
+  expect tab.is_visible("Carry on") and moment(tab) == before
+}
+
+test "after sliding back from the end, a change clears the verdict, and its rosette has to wait" {
+  set_time_limit(120s)
+  tab = open_page(culvert)
+  skip(tab)
+  tab.type("Time in the run", "335")
+  before = moment(tab)
+  expect text_of(tab, ".clock") == "3.5 s" and tab.count(css(".verdict")) == 1
+  for _ in 0..2 { tab.press_in("Height at trestle 8", "up") }
+  wait(1s)
+  expect moment(tab) == before and tab.attribute("Side view", "aria-pressed") == "true"
+  expect tab.count(css(".verdict")) == 0 and text_of(tab, ".rosettes .won b") == "Uphill | Brisk"
+
+  expect carry_on_to_the_verdict(tab) == "The rails went up 34.0 cm. The center went down 20.9 cm."
+  expect text_of(tab, ".posts .number") == "2.9 s | 5.4 s | 9.5 s"
+  expect text_of(tab, ".rosettes .won b") == "Uphill | Brisk | Lofty"
+}
