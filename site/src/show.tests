@@ -116,3 +116,139 @@ test "after sliding back from the end, a change clears the verdict, and its rose
   expect text_of(tab, ".posts .number") == "2.9 s | 5.4 s | 9.5 s"
   expect text_of(tab, ".rosettes .won b") == "Uphill | Brisk | Lofty"
 }
+
+// This is about 3 s into the first lane's run, with the roller at 0.7 m.
+fn pause_early(tab: BrowserTab) {
+  tab.type("Time in the run", "270")
+  expect tab.is_visible("Carry on")
+}
+
+fn is_at_the_foot(tab: BrowserTab) -> Bool {
+  text_of(tab, ".clock") == "0.0 s"
+    and tab.is_visible("Let it roll")
+    and tab.attribute(css(".hub"), "cx") == "44"
+}
+
+const too_late = "The roller had already reached those rails, so it's back at the foot."
+
+// A drop before the fourth trestle cuts the run short, from 11.2 s.
+test "the slider covers the run on the new rails" {
+  tab = open_page()
+  pause_early(tab)
+  tab.press_in("Gap at trestle 4", "end")
+  position = F64(tab.value("Time in the run").to_int() else panic("no position"))
+  tab.type("Time in the run", "1000")
+  end = text_of(tab, ".clock").replace(" s", "").to_float() else panic("no time")
+  expect end < 7.0 and (position / 1000.0 * end).is_near(3.0, 0.1)
+}
+
+test "the showing from the side can be adjusted too, and Undo pauses it again" {
+  set_time_limit(120s)
+  tab = open_page()
+  tab.type("Time in the run", "990")
+  tab.click("Carry on")
+  wait(6s)
+  tab.click("Height at trestle 8")
+  expect tab.attribute("Side view", "aria-pressed") == "true" and tab.count(css(".verdict")) == 1
+  for button in ["Lower by 1 cm", "Undo"] {
+    before = moment(tab)
+    tab.click(button)
+    wait(1s)
+    expect moment(tab) == before and tab.count(css(".verdict")) == 0
+    tab.click("Carry on")
+  }
+}
+
+test "a handle that can't move doesn't pause the run" {
+  tab = open_page(culvert)
+  tab.click("Let it roll")
+  wait(1s)
+  for handle in ["Height at trestle 1", "Gap at trestle 5"] { tab.press_in(handle, "up") }
+  expect tab.is_visible("Pause")
+}
+
+test "a change under or behind the roller ends the run and says why, unless you slide back first" {
+  set_time_limit(120s)
+  tab = open_page()
+  for handle in ["Height at trestle 6", "Gap at trestle 3"] {
+    tab.type("Time in the run", "700")
+    tab.press_in(handle, "up")
+    expect is_at_the_foot(tab) and tab.is_visible(too_late)
+  }
+
+  tab.type("Time in the run", "700")
+  tab.click("Undo")
+  expect is_at_the_foot(tab)
+  tab.type("Time in the run", "700")
+  pause_early(tab)
+  before = moment(tab)
+  tab.click("Redo")
+  expect tab.is_visible("Carry on") and moment(tab) == before
+}
+
+test "choosing or turning a roller puts it back at the foot" {
+  tab = open_page()
+  pause_early(tab)
+  tab.click("Lemon")
+  expect is_at_the_foot(tab)
+  tab.visit(culvert)
+  pause_early(tab)
+  tab.press_in("Waist", "down")
+  expect is_at_the_foot(tab) and not tab.is_visible(too_late)
+}
+
+test "so does starting over, or its Undo or Redo, even if just one far trestle moves" {
+  set_time_limit(120s)
+  tab = open_page()
+  tab.press_in("Height at trestle 8", "up")
+  for (button, ends_it) in [
+    ("Start this lane over", true),
+    ("Undo", true),
+    ("Undo", false),
+    ("Redo", false),
+    ("Redo", true),
+  ] {
+    tab.type("Time in the run", "100")
+    pause_early(tab)
+    tab.click(button)
+    expect (button, is_at_the_foot(tab)) == (button, ends_it)
+  }
+}
+
+test "so do undoing a link, a swap and another tab's change" {
+  set_time_limit(120s)
+  tab = open_page()
+  tab.press_in("Height at trestle 8", "up")
+  tab.visit("/?rails=orchard.cone.0_10.4_36.8_62.12_88.16_114.20_140.24_166.30_192")
+  for button in ["Undo", "Redo", "Swap with the rails that are set aside"] {
+    pause_early(tab)
+    tab.click(button)
+    expect (button, is_at_the_foot(tab)) == (button, true)
+  }
+
+  pause_early(tab)
+  open_page().press_in("Height at trestle 8", "up")
+  expect becomes_true(1s, () => is_at_the_foot(tab))
+}
+
+test "so does any change once the run is at its end, or while the roller is taken back" {
+  set_time_limit(120s)
+  tab = open_page()
+
+  // The farmer wonders for 1.8 s, and then the roller goes back for 1.6.
+  for delay in [1s, 3s] {
+    tab.type("Time in the run", "990")
+    tab.click("Carry on")
+    wait(delay)
+    tab.press_in("Height at trestle 8", "up")
+    expect is_at_the_foot(tab)
+  }
+
+  // The second of these runs drops long before it gets near the last trestle.
+  for key in ["up", "end"] {
+    tab.press_in("Gap at trestle 4", key)
+    skip(tab)
+    tab.press_in("Height at trestle 8", "up")
+    expect is_at_the_foot(tab) and not tab.is_visible(too_late)
+  }
+}
