@@ -249,6 +249,13 @@ main { display: grid; }
 }
 
 .lathe { grid-area: lathe; display: flex; flex-direction: column; scroll-margin: 8px; }
+.lathe header { gap: 8px; }
+.lathe h2, .lathe header button { flex: none; }
+.lathe .stepper { margin-left: auto; }
+
+/* A long name wraps on a phone, and that mustn't move the board from under a finger. */
+.lathe .stepper span { display: flex; align-items: center; height: 0; line-height: 1.1; text-align: end; }
+
 .lathe .board { width: 100%; max-width: 560px; margin: auto; }
 .lathe polygon { fill: #e9d5a6; stroke: #8a6a3a; stroke-linejoin: round; }
 .lathe .axle { stroke: #8a6a3a; stroke-width: 0.6; stroke-dasharray: 7 4; }

@@ -1,6 +1,9 @@
 // Steps that several files' page tests share.
 import test_tabs { BrowserTab, css, open_tab, wait }
 
+pub const own_on_culvert =
+  "/?rails=culvert.own_230_72_48_30_16_6.0_10.4_50.10_100.18_160.26_230.28_190.30_190.32_190"
+
 // Four frames a second keeps a long run quick to test.
 pub fn open_page(address: Str = "/") -> BrowserTab {
   tab = open_tab(address)
@@ -10,6 +13,13 @@ pub fn open_page(address: Str = "/") -> BrowserTab {
 }
 
 pub fn text_of(tab: BrowserTab, selector: Str) -> Text { tab.texts(css(selector)).join(" | ") }
+
+// All that the page says of where the run has got to.
+pub fn moment(tab: BrowserTab) -> List<Text> {
+  [".clock", ".gauges dd", ".posts .scored", ".segmented [aria-pressed=true]"].map(
+    selector => text_of(tab, selector)
+  ) + ["cx", "cy"].map(axis => tab.attribute(css(".hub"), axis) else panic("no hub"))
+}
 
 // Goes straight to the end of the run, and waits for the camera.
 pub fn skip(tab: BrowserTab) {

@@ -1,17 +1,7 @@
 import test_tabs { BrowserTab, becomes_true, css, wait }
-import ./helpers { open_page, settings, skip, text_of }
+import ./helpers { moment, open_page, own_on_culvert, settings, skip, text_of }
 
 with test_tabs
-
-const culvert =
-  "/?rails=culvert.own_230_72_48_30_16_6.0_10.4_50.10_100.18_160.26_230.28_190.30_190.32_190"
-
-// All that the page says of where the run has got to.
-fn moment(tab: BrowserTab) -> List<Text> {
-  [".clock", ".gauges dd", ".posts .scored", ".segmented [aria-pressed=true]"].map(
-    selector => text_of(tab, selector)
-  ) + ["cx", "cy"].map(axis => tab.attribute(css(".hub"), axis) else panic("no hub"))
-}
 
 fn carry_on_to_the_verdict(tab: BrowserTab) -> Text {
   tab.click("Carry on")
@@ -102,7 +92,7 @@ test "so does abandoning it" {
 
 test "after sliding back from the end, a change clears the verdict, and its rosette has to wait" {
   set_time_limit(120s)
-  tab = open_page(culvert)
+  tab = open_page(own_on_culvert)
   skip(tab)
   tab.type("Time in the run", "335")
   before = moment(tab)
@@ -160,7 +150,7 @@ test "the showing from the side can be adjusted too, and Undo pauses it again" {
 }
 
 test "a handle that can't move doesn't pause the run" {
-  tab = open_page(culvert)
+  tab = open_page(own_on_culvert)
   tab.click("Let it roll")
   wait(1s)
   for handle in ["Height at trestle 1", "Gap at trestle 5"] { tab.press_in(handle, "up") }
@@ -191,7 +181,7 @@ test "choosing or turning a roller puts it back at the foot" {
   pause_early(tab)
   tab.click("Lemon")
   expect is_at_the_foot(tab)
-  tab.visit(culvert)
+  tab.visit(own_on_culvert)
   pause_early(tab)
   tab.press_in("Waist", "down")
   expect is_at_the_foot(tab) and not tab.is_visible(too_late)

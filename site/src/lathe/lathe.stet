@@ -25,6 +25,13 @@ const far = 1000
 // A handle that's held. It was picked up at `from`, when its setting was `size`.
 data Grip { setting: Setting, pointer: Int, size: Int, from: (F64, F64) }
 
+pub var is_away = false
+
+pub fn bring_out() {
+  @is_away = false
+  Window.scroll_into_view("lathe")
+}
+
 pub view Lathe(shape: Shape) {
   var selected = Setting.waist
   var pressed: Setting? = none
@@ -59,6 +66,13 @@ pub view Lathe(shape: Shape) {
     if is_canceled { workshop.cancel_drag() } else { workshop.end_drag() }
   }
 
+  // A handle that's still held would never hear that it was let go.
+  fn put_away() {
+    if @grip is not none { workshop.end_drag() }
+    @is_away = true
+    Window.focus("your-own")
+  }
+
   fn press_key(setting: Setting, event: KeyEvent) {
     if event.ctrl or event.meta or event.alt { return }
     step = if event.shift { 10 } else { 1 }
@@ -78,6 +92,7 @@ pub view Lathe(shape: Shape) {
     <header>
       <h2>"The lathe"</h2>
       <Stepper setting={@selected} on.step={nudge(@selected, value)}/>
+      <button class="small" on.click={put_away()}>"Put away"</button>
     </header>
     <div
       class="board"

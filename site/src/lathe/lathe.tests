@@ -1,5 +1,7 @@
 import test_tabs { BrowserTab, css, role, wait }
-import ../helpers { open_lane, open_page, shape_of, skip, text_of, turn_a_fatter_cone }
+import ../helpers {
+  moment, open_lane, open_page, own_on_culvert, shape_of, skip, text_of, turn_a_fatter_cone,
+}
 
 with test_tabs
 
@@ -225,4 +227,63 @@ test "a roller that isn't in use on its lane can be copied too, and by the keys 
   tab.press_in("Start from", "enter")
   tab.press("r")
   expect tab.is_visible("Let it roll")
+}
+
+test "Put away gives the picture its full width, and leaves the run where it was" {
+  set_time_limit(120s)
+  tab = open_page()
+  tab.resize(1366, 768)
+  full = tab.bounding_box(css("canvas")).width
+  tab.visit(own_on_culvert)
+  tab.type("Time in the run", "335")
+  (before, stored) = (moment(tab), tab.stored(:local, "uphill-notebook"))
+  expect text_of(tab, ".clock") == "3.5 s" and tab.bounding_box(css("canvas")).width < 0.6 * full
+
+  tab.click("Put away")
+  expect not tab.is_visible("The lathe") and tab.bounding_box(css("canvas")).width == full
+  expect tab.is_visible("Carry on") and moment(tab) == before and tab.is_focused("Your own")
+  tab.click("Your own")
+  expect shape_of(tab) == "230 72 48 30 16 6"
+  expect tab.is_visible("Carry on") and moment(tab) == before
+
+  // It isn't work on the link's rails, so they still aren't saved.
+  expect tab.stored(:local, "uphill-notebook") == stored
+}
+
+test "neither putting it away nor bringing it back pauses a run, or is a step to undo" {
+  tab = open_lathe()
+  for _ in 0..2 { tab.press_in("Waist", "up") }
+  for button in ["Undo", "Let it roll", "Put away", "Your own"] { tab.click(button) }
+  expect tab.is_visible("Pause") and shape_of(tab) == "200 61 47 34 20 7"
+  for (button, waist) in [("Redo", 62), ("Undo", 61), ("Undo", 60)] {
+    tab.click(button)
+    expect shape_of(tab) == "200 {waist} 47 34 20 7"
+  }
+}
+
+test "it stays away until Your own is pressed, or the page is reloaded" {
+  set_time_limit(120s)
+  tab = open_lathe()
+  for button in ["Put away", "Lemon", "Undo"] { tab.click(button) }
+  expect not tab.is_visible("The lathe")
+  for lane in [2, 1] { open_lane(tab, lane) }
+  expect text_of(tab, ".rollers h3").starts_with("Your own") and not tab.is_visible("The lathe")
+  tab.reload()
+  expect tab.is_visible("The lathe")
+  for button in ["Put away", "Lemon", "Your own"] { tab.click(button) }
+  expect tab.is_visible("The lathe")
+}
+
+test "a handle that's held as it's put away is let go where it is" {
+  tab = open_lathe()
+  pull(tab, (0.0, 60.0), (0.0, 70.0))
+  tab.press_in("Put away", "enter")
+  tab.pointer_up()
+  expect (tab.stored(:local, "uphill-notebook") else "").contains("[70,47,34,20,7]")
+  tab.click(role(:button, "Your own"))
+  pull(tab, (0.0, 70.0), (0.0, 65.0))
+  tab.pointer_up()
+  expect shape_of(tab) == "200 65 47 34 20 7"
+  tab.click("Undo")
+  expect shape_of(tab) == "200 70 47 34 20 7"
 }

@@ -1,6 +1,7 @@
 // The choice of roller, and a drawing from the end of the lane of how it sits on the rails.
 import icons { Icon }
 import ../bench/sheet { points }
+import ../lathe/lathe
 import ../rules/rails { trestle_spacing }
 import ../rules/roller { Roller, stock }
 import ../rules/seat { seat_at }
@@ -33,13 +34,14 @@ pub view Rollers() {
 
 view Choice(roller: Roller) {
   <button
+    id={if roller is :own(_) { "your-own" } else { none }}
     class="plain"
     aria-label={roller.title()}
     data-tip={roller.title()}
     aria-pressed={roller == workshop.layout.roller}
     on.click={
-      workshop.choose_roller(roller)
-      if roller is :own(_) { Window.scroll_into_view("lathe") }
+      if roller != workshop.layout.roller { workshop.choose_roller(roller) }
+      if roller is :own(_) { lathe.bring_out() }
     }
   >
     <svg viewBox="-135 -80 270 160" aria-hidden="true">
