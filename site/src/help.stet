@@ -34,6 +34,20 @@ pub view Help() {
           " The roller has to pass on rails that are at least as high as the post's blue ribbon."
         </li>
       </ul>
+      <h3>"Adjusting on the way"</h3>
+      <ul>
+        <li>
+          <b>"Change a trestle ahead of the roller,"</b>
+          " and the run pauses where it is. " <b>"Carry on"</b>
+          " takes it over the new rails, to a new verdict. Undo and Redo work the same way."
+        </li>
+        <li>
+          <b>"Change rails that it has already reached,"</b>
+          " and it goes back to the foot. A trestle moves the rails as far as its neighbors, so "
+          "slide the time back first if it's close. Changing the roller, starting over, a link, a "
+          "swap or another tab's change also ends the run."
+        </li>
+      </ul>
       <h3>"Turning your own roller"</h3>
       <ul>
         <li>
@@ -57,6 +71,7 @@ pub view Help() {
           <b>"Each lane keeps its own,"</b>
           " even while a stock roller is chosen, until you start that lane over."
         </li>
+        <li><b>"Put away"</b> " hides the lathe, until you press Your own or reload."</li>
       </ul>
       <h3>"Keys"</h3>
       <shortcuts.Sheet commands={keys.commands}/>

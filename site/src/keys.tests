@@ -1,4 +1,4 @@
-import test_tabs { wait }
+import test_tabs { css, wait }
 import ./helpers { open_page, settings, text_of }
 
 with test_tabs
@@ -26,6 +26,7 @@ test "the help opens and closes, and keeps the keys to itself meanwhile" {
   expect tab.is_visible("How can it roll uphill?")
   expect text_of(tab, ".help")
     .contains("The width is 100 to 260 cm, the waist 30 to 75, and the tip")
+  expect tab.is_visible("Adjusting on the way") and tab.has_text(css(".help"), "Put away")
   tab.press("r")
   tab.click("Back to the lane")
   wait(1s)
