@@ -38,7 +38,9 @@ view Page() {
           <Rosettes/>
           <Rollers/>
         </aside>
-        if workshop.layout.roller is :own(shape) and not lathe.is_away { <Lathe key={workshop.lane} shape={shape}/> }
+        if workshop.layout.roller is :own(shape) and not lathe.is_away {
+          <Lathe key={workshop.lane} shape={shape}/>
+        }
       </tabs.Panel>
     </main>
     <Help/>

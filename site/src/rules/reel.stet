@@ -36,7 +36,12 @@ pub fn Reel.eased_swing(self) -> F64 { @swing * @swing * (3.0 - 2.0 * @swing) }
 pub fn Reel.reset(edit self) { self = Reel { viewpoint: @viewpoint, swing: @swing } }
 
 // Pauses where it is, in a run whose end has changed and so hasn't been seen.
-pub fn Reel.hold(edit self) { (@is_paused, @has_reached_end) = (true, false) }
+pub fn Reel.hold(edit self) {
+  claim not @is_playing() and @is_under_way() == old @is_under_way() and not @has_reached_end
+  claim identical((@seconds, @viewpoint, @swing), old (@seconds, @viewpoint, @swing))
+
+  (@is_paused, @has_reached_end) = (true, false)
+}
 
 pub fn Reel.start(edit self) {
   self = Reel { cue: :rewinding, seconds: @seconds, swing: @swing, has_replay: true }
