@@ -139,6 +139,10 @@ each of those steps. laws.stet says what a step has to do.
 - **A trial is run on the roller and rails that it's given,** with only the first trestle's height
   and the lane's fixed gaps put back. A dial changes just its own setting. (`trial.stet`,
   `lanes.stet`, `dials.stet`)
+- **A run that's kept through a change gains no energy by it.** The roller's place, speed and spin
+  are as they were, every instant so far sits on the new rails too, and the same posts are lit, with
+  the same times. Pausing it moves neither the clock nor the camera. That any change does keep the
+  run, and that the page goes by this rule, is only tested. (`adjusting.stet`, `reel.stet`)
 - **A rosette is earned just when its terms are met.** Each needs every post scored and a dry
   roller. For Brisk, the last post scores no later than the limit. For Lofty, the roller gets to
   rails that are at least that far above the first trestle. Awarding a trial gives its lane just the
@@ -185,6 +189,9 @@ storage, and none says that the code can't panic.
 - What the verdict says, and that the water settles.
 - Which gaps each lane fixes, that all 24 rosettes can be won, and that one known answer to Brisk
   isn't Lofty, nor one to Lofty Brisk, except on Mill Rise.
+- Which changes keep a run and which end it. On generated rails, a change always keeps it if the
+  roller hasn't come within 76 cm of the rails that move.
+- That putting the lathe away, or bringing it back, leaves the roller, the run and Undo alone.
 - That a run which is played to its end is shown from the side too, unless a view was picked.
 - That the page runs and keeps the layout that it draws, which is checked after every event of every
   page test, and that it awards rosettes when a run ends and not before.
