@@ -6,8 +6,8 @@ import ../workshop
 import ./drawings { GapDrawing, HeightDrawing }
 import ./sheet
 
-// A handle that's held. `from_y` is where on the drawing it was picked up, at `setting`.
-data Grip { index: TrestleIndex, pointer: Int, setting: Int, from_y: F64 }
+// A handle that's held. It was picked up at `from_y` and `setting`, on this `side` of the middle.
+data Grip { index: TrestleIndex, pointer: Int, setting: Int, from_y: F64, side: F64 }
 
 pub view Bench(dial: Dial) {
   var pressed: TrestleIndex? = none
@@ -23,6 +23,7 @@ pub view Bench(dial: Dial) {
       pointer: event.id,
       setting: dial.setting(workshop.layout, index),
       from_y: y_of(event),
+      side: 1.0.copysign(event.y * sheet.height / event.height - sheet.middle),
     }
   }
 
@@ -73,16 +74,16 @@ table heading(dial: Dial) -> Str {
   :gap    => "Spread and pinch"
 }
 
-fn y_of(event: PointerEvent) -> F64 { event.y * sheet.height / event.height }
+// This is measured in the window, since the board can shift when a change clears the verdict.
+fn y_of(event: PointerEvent) -> F64 { event.client_y * sheet.height / event.height }
 
 // The handle moves as far as the pointer has. A gap is its distance from the middle, on either
 // side.
 fn Grip.setting_at(self, dial: Dial, to_y: F64) -> Int {
   moved = to_y - @from_y
-  side = 1.0.copysign(@from_y - sheet.middle)
   cm = match dial {
     :height => F64(@setting) - moved / sheet.units_per_height
-    :gap => (F64(@setting) + side * moved / sheet.units_per_gap).abs()
+    :gap => (F64(@setting) + @side * moved / sheet.units_per_gap).abs()
   }
 
   cm.round().to_int_clamped(-1000, 1000)

@@ -1,5 +1,5 @@
 import test_tabs { BrowserTab, css, wait }
-import ../helpers { open_page, settings, text_of }
+import ../helpers { open_page, settings, skip, text_of }
 
 with test_tabs
 
@@ -115,6 +115,21 @@ test "two fingers can spread the rails, and the first one leads" {
   tab.finger_move(board, x, further, finger: 1)
   tab.finger_up(finger: 1)
   expect settings(tab, "gap") == "10 36 112 88 114 140 166 192"
+}
+
+test "on a phone, a drag that clears the verdict isn't thrown off as the page closes up" {
+  tab = open_page()
+  tab.resize(390, 1100)
+  skip(tab)
+  tab.type("Time in the run", "300")
+  handle = tab.bounding_box("Height at trestle 8")
+  (x, y) = (handle.x + handle.width / 2.0, handle.y + handle.height / 2.0)
+  tab.finger_down(css(".app"), x, y)
+  for cm in [1.0, 2.0] {
+    tab.finger_move(css(".app"), x, y - pixels(tab, 0.0, 1.5 * cm).1)
+  }
+
+  expect settings(tab, "height") == "0 4 8 12 16 20 24 30" and tab.is_visible("Carry on")
 }
 
 test "the keys move a handle, but not the foot of the hill" {
