@@ -33,7 +33,8 @@ instead take it back just to where the old and new runs part.
   while the run is playing or paused, in either view, and after the time is slid back from the end.
   The change is saved and undone like any other.
 - **The time slider then covers the run on the new rails.** Any verdict is cleared, and the new one
-  comes at the end, with its rosettes.
+  comes at the end, with its rosettes. The energy bar shows shares of the whole run's fall, so its
+  percentages can shift, though the roller's energy doesn't.
 - **A change that would have altered the run so far ends it,** and the page says why. A trestle moves
   the rails as far as its neighbors, and the roller can touch them a little ahead of its axle. So
   it's usually too late once the roller gets to the trestle before. Slide the time back first, and
@@ -141,8 +142,8 @@ each of those steps. laws.stet says what a step has to do.
   `lanes.stet`, `dials.stet`)
 - **A run that's kept through a change gains no energy by it.** The roller's place, speed and spin
   are as they were, every instant so far sits on the new rails too, and the same posts are lit, with
-  the same times. Pausing it moves neither the clock nor the camera. That any change does keep the
-  run, and that the page goes by this rule, is only tested. (`adjusting.stet`, `reel.stet`)
+  the same times. Pausing it moves neither the clock nor the camera. Which changes do keep the
+  run, and that the page goes by this rule, are only tested. (`adjusting.stet`, `reel.stet`)
 - **A rosette is earned just when its terms are met.** Each needs every post scored and a dry
   roller. For Brisk, the last post scores no later than the limit. For Lofty, the roller gets to
   rails that are at least that far above the first trestle. Awarding a trial gives its lane just the
