@@ -100,71 +100,85 @@ Choose **Your own**, the sixth roller, and a lathe opens to shape it on.
 
 ## The rules, and what's proved
 
-A run is worked out a centimeter at a time, with heights and energies in whole micrometers. These
-are proved for every roller, including any that you can turn, and every setting of the rails, at
-each of those steps. laws.stet says what a step has to do.
+A run is worked out in steps of a centimeter, and the rails are looked at once a centimeter. Energy
+is counted as the height that it could lift the roller through, and the roller's *motion* is the
+energy of its travel and spin together. These rules are proved at each step, for every setting of
+the rails and every roller, including any that you can turn. laws.stet says what a step has to do.
 
-- **Its height and rolling radius come from where it touches.** There's a point of the rails on
-  its underside, to within a micrometer, and its rolling radius is its profile's at that point's
-  gap. No other point cuts into it. The rails run straight between trestles, and are looked at once
-  a centimeter. (`seat.stet`, `rails.stet`)
-- **Narrow gaps raise it.** Pinching any trestles never lowers it or drops it, and pinching them
-  all raises it, unless the point that held it then meets a flat stretch. Of the stock rollers, only
-  the log is flat. If the point that holds it after a pinch met the same flat stretch before, it
-  hasn't risen at all. A wider gap never meets a fatter part of it. (`seat.stet`, `roller.stet`)
-- **Wide gaps trade travel for spin.** On the rails, its speed is its spin times the rolling radius
-  that it has just then, to within 0.01 mm a second. Where it touches wider rails, no less of its
-  motion is spin. If they're a centimeter wider, more is, unless the narrower ones met a flat
+The proofs cover just the code in rules/. **That the page goes by these rules is only tested:** what
+it draws and saves, when it awards a rosette, and what it does with a link or a change in mid-run.
+No proof says that the code can't panic.
+
+### How it rolls
+
+- **Its height and rolling radius come from where it touches.** Until it drops, a point of the rails
+  is on its underside, to within a micrometer, and no other cuts into it. Its rolling radius is its
+  profile's at that point's gap. The rails run straight between trestles. (`seat.stet`,
+  `rails.stet`)
+- **Narrow gaps raise it.** Pinching any trestles never lowers it or drops it. Pinching them all
+  raises it, unless the point that held it then meets a flat stretch of its outline. A pinch that
+  only moves its contact along one flat stretch doesn't raise it at all. Of the stock rollers, only
+  the log is flat. A wider gap never meets a fatter part of a roller. (`seat.stet`, `roller.stet`)
+- **Wide gaps trade travel for spin.** On the rails, its speed is its spin times its rolling radius,
+  to within 0.01 mm a second. Where it touches wider rails, spin's share of its motion is never
+  smaller. If they're at least a centimeter wider, it's larger, unless the narrower ones met a flat
   stretch. (`run.stet`)
-- **Its total energy never rises,** so its center never gets above where it was let go. The speed
-  and spin that are worked out from that energy add up to it again. (`run.stet`)
-- **It never stops or turns back with energy to spare.** Each centimeter costs just what resistance,
-  the air and a jolt take, and it goes on if that leaves it 10 micrometers of motion. Otherwise it
-  stops, as it does at either end of the lane. The cost is at most 0.07 mm, a 149th of the rise or
-  fall, and a 5000th of its motion, with more only as its contact shifts around its axle. It starts
-  if its center's first centimeter is 0.08 mm downhill, and never if that's level or uphill, unless
-  that centimeter drops it. It turns back at most once, and every run ends. (`laws.stet`,
-  `spare.stet`, `run.stet`)
+- **Its total energy never rises,** so its center never gets above where it was let go. Its speed
+  and spin account for just the motion that it has. (`run.stet`)
+- **It goes on for as long as it has the energy,** or until an end of the lane. Each centimeter costs
+  just what resistance, the air and a jolt take, and it goes on if that leaves it 0.01 mm of motion.
+  The cost is at most 0.07 mm, plus a 149th of the rise or fall, plus a 5000th of its motion, with
+  more only as its contact shifts around its axle. (`laws.stet`, `spare.stet`)
+- **It only starts downhill, and every run ends.** It starts if its center falls at least 0.08 mm in
+  the first centimeter, and never if it would stay level or rise, unless that centimeter is over a
+  hole. It turns back at most once, and is then chocked where it next stops, even on a slope.
+  (`laws.stet`, `spare.stet`, `run.stet`)
 - **It turns the way that it rolls,** forward on its way out and backward on its way home, by the
   distance over its radius. (`laws.stet`)
 - **It drops through just where the gap under its axle exceeds its width.** It can't jump such a
   place, and gets to one only if it has the energy to clear the rails there. It loses its travel and
   keeps just the spin that it had, and then it only goes down, until it's in the brook.
   (`seat.stet`, `laws.stet`, `run.stet`)
-- **Each post scores at most once, and only in order.** It scores the first time that it's met
-  after its turn has come. It's met just when the roller passes on rails as high as its ribbon, with
-  any spin or speed that it asks for. (`posts.stet`)
+
+### How it scores
+
+- **Each post scores at most once, and only in order.** Once its turn has come, it scores the first
+  time that the roller passes it with any spin or speed that it asks for, if the rails at the post
+  are at least as high as its ribbon. (`posts.stet`)
 - **The count of posts only grows as the run's time goes on.** Those that count at any time are the
   first few, and are just those that have scored by then. Playing only moves that time forward,
   except to rewind for another showing. (`trial.stet`, `pose.stet`, `reel.stet`)
-- **A trial is run on the roller and rails that it's given,** with only the first trestle's height
-  and the lane's fixed gaps put back. A dial changes just its own setting. (`trial.stet`,
-  `lanes.stet`, `dials.stet`)
-- **A run that's kept through a change gains no energy by it.** The roller's place, speed and spin
-  are as they were, every instant so far sits on the new rails too, and the same posts are lit, with
-  the same times. Pausing it moves neither the clock nor the camera. Which changes do keep the
-  run, and that the page goes by this rule, are only tested. (`adjusting.stet`, `reel.stet`)
 - **A rosette is earned just when its terms are met.** Each needs every post scored and a dry
-  roller. For Brisk, the last post scores no later than the limit. For Lofty, the roller gets to
-  rails that are at least that far above the first trestle. Awarding a trial gives its lane just the
-  rosettes that it earns, and neither that nor keeping a layout takes one away. (`trial.stet`,
-  `notebook.stet`)
-- **Rails that are set aside stay in the notebook.** Setting aside and swapping lose no layout or
-  rosette, and nor does keeping or awarding touch those that are set aside. That the page sets yours
-  aside in time is only tested. (`notebook.stet`)
-- **A roller of your own keeps every limit,** since its type refuses any that doesn't, whenever one
-  is made or read. It refuses no sizes that do keep them. Its outline runs straight between its
+  roller. For Brisk, the last post scores within the limit, by a clock whose accuracy is only
+  tested. For Lofty, the rails under the axle get at least that far above the first trestle. An
+  award gives the lane just the rosettes that the run earns, and neither that nor saving a layout
+  takes one away. (`trial.stet`, `notebook.stet`)
+- **Two of the farmer's remarks are always true.** He says that it's coming back only in a run where
+  it does. He says that it has rolled uphill only when it's at the top of the lane, on rails higher
+  than the first trestle. (`mood.stet`)
+
+### Your rails and rollers
+
+- **A run uses the roller and rails that it's given,** with only the first trestle's height and the
+  lane's fixed gaps put back. Setting one height or gap changes no other. (`trial.stet`,
+  `lanes.stet`, `dials.stet`)
+- **A run that's kept through a change gains no energy by it.** This is checked on every change: the
+  run is worked out afresh on the new rails, and is kept only if it's the same so far. What's proved
+  is that the check is enough. If it passes, the roller's place, speed and spin are as they were,
+  its path so far is on the new rails too, and the same posts are lit, with the same times. Pausing
+  moves neither the clock nor the camera. Which changes pass is only tested. (`adjusting.stet`,
+  `reel.stet`)
+- **Setting rails aside and swapping lose no saved layout or rosette.** Saving or winning doesn't
+  touch the rails that are set aside. A link's rails aren't saved until you work on them, so a swap
+  before then does drop those. That swapping comes to every layout in turn is only tested.
+  (`notebook.stet`)
+- **A roller of your own keeps every limit.** That's checked whenever one is made or read, and the
+  check is proved to refuse just the sizes that break a limit. Its outline runs straight between its
   radii, to within a micrometer. (`shape.stet`)
 - **Turning changes just one setting,** and only toward the size that's asked for. It stops short
   only if the next centimeter would break a limit, and then it names one that would. (`shape.stet`)
-- **Choosing a stock roller keeps your own,** and so does setting the rails. Keeping one lane's
-  layout changes no other lane's. That the page goes by these rules when it follows a link is only
-  tested. (`lanes.stet`, `dials.stet`, `notebook.stet`)
-- **The farmer only says that it's coming back if it does,** and that it has rolled uphill if it's
-  at the top of the lane, on rails higher than the first. (`mood.stet`)
-
-The proofs stop at the values in rules/. None covers a handler, a view, the canvas or the browser's
-storage, and none says that the code can't panic.
+- **Choosing a stock roller keeps your own,** and so does setting the rails. Saving one lane's
+  layout changes no other lane's. (`lanes.stet`, `dials.stet`, `notebook.stet`)
 
 ## What's checked as it's built or run
 
@@ -183,7 +197,8 @@ storage, and none says that the code can't panic.
   roller's height by less than one. That leaves out the edge of a hole, where the rails end for the
   roller at the last whole centimeter, and steep ones can leave it a centimeter too low. It
   leaves out a corner of your own roller too, which can fall between two centimeters. On 5,000
-  random rollers and rails, that cost 6 mm at worst.
+  random rollers and rails, that cost 6 mm at worst. But a roller that swings down round a sharp
+  corner has been found 8 cm too low for a step (REVIEWS.md).
 - The liters that the lathe shows, and your own roller's resistance to spin, which are compared with
   a stack of thin disks.
 - The copies that Start from makes, reading and writing links, and that old saves still open.
