@@ -50,3 +50,57 @@ I saw each of these. README.md names or implies the first four.
    roller lies still in the brook, and they say 453 cm/s and 64 rpm.
 7. **Scrolling during a drag leaves the handle behind.** In a window of 1366 by 600, turning the wheel
    by 60 pixels with a handle held leaves it 58 pixels from the pointer. Its setting doesn't jump.
+
+## 2027-01-09, at ca63488
+
+I found two small bugs, each of which needs an uncommon browser setting. Neither loses saved work,
+and I saw no wrong score or rosette. The code hasn't changed since the review above.
+
+### What I tried
+
+All of this was on the released site, in Chromium, with emulated touch.
+
+- About 2,000 random presses, slides, links and swaps in two tabs. At 90 points I skipped to the end,
+  and the verdict and times were those of a separate browser on the same rails and roller.
+- Every stock roller on every lane as it's found, and what the verdict advises.
+- Shortcuts with the slider, a menu or the help in focus, held keys, and Undo 135 steps back.
+- Blocked and cleared storage, a refused clipboard, a frozen tab, and one restored by Back.
+- Windows from 320 to 1920 pixels wide, large fonts, dark mode, forced colors and reduced motion.
+- Canceled and two-finger drags in mid-run, when each noise starts, and a processor six times slower.
+
+### Bugs
+
+1. **With a large font, a drag that clears the verdict can jump the wrong way.** Set the browser's
+   font size to 24 pixels, in a window of 1680 by 930 whose scrollbars take up room. On a fresh
+   Orchard Lane, skip to the end. Drag trestle 4's upper gap handle down by 6 pixels, one at a time.
+   - **Right:** it pinches from 88 to 74, as it does with no verdict showing, or in a taller window.
+   - **Seen:** it goes to 86, jumps to 103, and ends at 94, which is saved. The same drag on trestle
+     4's height raises it from 12 to 14, where it should lower it to 9.
+   - At the usual font size, I only got a jump by turning a tablet with a handle held. One pixel
+     down then raised trestle 7 from 28 to 37.
+2. **If the browser won't copy a link, the notice that gives it is cut off, and stays.** Deny the
+   site the clipboard, and press Copy a link to these rails on a fresh Orchard Lane.
+   - **Right:** the whole link can be read, since that's what the notice is for, and it can be closed.
+   - **Seen:** the link runs off the right of the window, by 128 pixels at 1366 wide and by 196 on a
+     phone of 390. The × is further out still, and the page doesn't scroll that way. Waiting, Escape
+     and a change of lane don't close the notice, and each press stacks another over the page. A
+     triple click does select the whole text.
+
+### For the owner to decide
+
+I saw each of these. README.md names the first.
+
+1. **The chock can't be seen, and the page never mentions it.** At the end of
+   `?rails=orchard.top.0_25.-22_133.-30_94.-30_130.-15_110.-30_68.-6_10.-22_28`, the roller hangs
+   still on a steep slope with nothing holding it, and the gauges say "Height 68%". On a page that
+   explains an illusion, that looks like a second one. Should a chock be drawn?
+2. **Undo and then Redo of a link counts as working on it.** Open a link on a lane where you have your
+   own rails, and press Undo and Redo to compare. The link's rails are now the saved ones, even after
+   a reload, and yours are set aside. README.md says that they aren't saved until you work on them.
+3. **The verdict tells the Honest log to spread the rails,** though it never sinks. On
+   `?rails=orchard.log.0_10.-10_36.8_62.12_88.16_114.20_140.24_166.28_192` it says "Spread the rails
+   there, or lower them." A log that won't budge is told better.
+4. **A reload can open another tab's lane.** With Orchard Lane open, follow a link to The Culvert in a
+   second tab, and close that. Go on changing Orchard Lane, and reload: The Culvert opens.
+5. **High contrast blanks the energy bar.** With forced colors, the list's scored posts also
+   lose their gold, though their times and the percentages still show.
