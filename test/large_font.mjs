@@ -73,12 +73,13 @@ async function openAfresh() {
 }
 
 // Drags a handle six pixels down, one at a time. Gives its setting before the drag and at each step.
-async function dragDown(handle) {
+async function dragDown(handle, onceHeld) {
   await read(`${control(handle)}.scrollIntoView({ block: "nearest", behavior: "instant" })`);
   const box = await read(`${control(handle)}.getBoundingClientRect().toJSON()`);
   const [x, y] = [box.x + box.width / 2, box.y + box.height / 2];
   const settings = [await setting(handle)];
   await mouse("mousePressed", x, y);
+  await onceHeld?.();
   for (let pixels = 1; pixels <= 6; pixels++) {
     await mouse("mouseMoved", x, y + pixels);
     settings.push(await setting(handle));
@@ -101,6 +102,18 @@ try {
     const settings = await dragDown(handle);
     assert.deepEqual(settings, settings.toSorted((a, b) => b - a), `${handle} rose: ${settings}`);
     assert.ok(Math.abs(settings.at(-1) - end) <= 1, `${handle} didn't end at ${end}: ${settings}`);
+  }
+
+  // Whatever else might resize or move a drawing, the drag goes just as it does when nothing does.
+  for (const handle of ["Gap at trestle 4", "Height at trestle 7", "Waist"]) {
+    const drags = [];
+    for (const style of ["", "width: 80%", "width: 110%; max-width: none", "translate: 9px 40px"]) {
+      await openAfresh();
+      await read(`${control("Your own")}.click()`);
+      drags.push(await dragDown(handle, () => read(`${board(handle)}.style.cssText = "${style}"`)));
+      assert.ok(drags[0].at(-1) < drags[0][0], `${handle} didn't move`);
+      assert.deepEqual(drags.at(-1), drags[0], `${handle} went ${drags.at(-1)} with ${style}`);
+    }
   }
 } finally {
   chromium.kill();

@@ -1,4 +1,4 @@
-import test_tabs
+import test_tabs { css }
 import ./helpers { hold, move_to, open_page, setting_of }
 
 with test_tabs
@@ -17,5 +17,82 @@ test "a held handle doesn't jump when the window is narrowed" {
     expect before - 1 <= after <= before
     tab.reload()
     expect setting_of(tab, handle) == after
+  }
+}
+
+// A board is `across` units wide, and a setting grows by these centimeters for each unit that its
+// handle goes right or down.
+table Handle | label: Str            | board: Str             | across: F64 | right: F64 | down: F64 {
+  gap        | "Gap at trestle 4"    | ".bench-gap .board"    | 450.0       | 0.0        | -1.0 / 0.3
+  height     | "Height at trestle 7" | ".bench-height .board" | 450.0       | 0.0        | -1.0 / 1.5
+  width      | "Width"               | ".lathe .board"        | 290.0       | 2.0        | 0.0
+  waist      | "Waist"               | ".lathe .board"        | 290.0       | 0.0        | -1.0
+}
+
+type Upset = verdict | scroll | resize
+
+const windows = [(1366, 768), (1366, 600), (1200, 768), (1024, 768), (768, 1024), (390, 700)]
+
+fn a_few_pixels() -> F64 { F64(Random.below(17) - 8) }
+
+// The pointer moves once before the page is upset, and once after.
+test "a setting goes just as far as the pointer, until the window's size changes and ends the drag" {
+  set_time_limit(240s)
+  tab = open_page()
+  tab.click("Your own")
+  for handle in Handle.all {
+    for upset in Upset.all {
+      for _ in 0..2 {
+        window = Random.below(windows.size)
+        tab.resize(windows[window].0, windows[window].1)
+        if upset == :verdict { tab.click("Skip to the end") }
+        before = setting_of(tab, handle.label)
+        (x, y) = hold(tab, handle.label)
+        scale = tab.bounding_box(css(handle.board)).width / handle.across
+        var exact = F64(before)
+        for is_upset in [false, true] {
+          if is_upset and upset == :scroll { tab.scroll_by(css("html"), 0.0, 5.0 * a_few_pixels()) }
+
+          if is_upset and upset == :resize {
+            other = windows[(window + 1 + Random.below(windows.size - 1)) % windows.size]
+            tab.resize(other.0, other.1)
+          }
+
+          (right, down) = (a_few_pixels(), a_few_pixels())
+          move_to(tab, x + right, y + down)
+          if not (is_upset and upset == :resize) {
+            exact = F64(before) + (right * handle.right + down * handle.down) / scale
+          }
+
+          is_true = F64(setting_of(tab, handle.label)).is_near(exact, 0.51)
+          expect (handle, upset, is_upset, is_true) == (handle, upset, is_upset, true)
+        }
+
+        // Whatever it came to is kept, as one step.
+        tab.pointer_up()
+        expect F64(setting_of(tab, handle.label)).is_near(exact, 0.51)
+        if setting_of(tab, handle.label) != before { tab.press("ctrl+z") }
+        expect setting_of(tab, handle.label) == before
+      }
+    }
+  }
+}
+
+// A browser may interrupt a touch as its screen is turned.
+test "a drag that a turned tablet has ended is saved, and isn't then abandoned" {
+  set_time_limit(120s)
+  tab = open_page()
+  tab.click("Your own")
+  for handle in ["Height at trestle 7", "Waist"] {
+    tab.resize(1024, 768)
+    before = setting_of(tab, handle)
+    tab.hover(handle)
+    tab.finger_down(handle, 10.0, 19.0)
+    tab.finger_move(handle, 10.0, 9.0)
+    reached = setting_of(tab, handle)
+    tab.resize(768, 1024)
+    tab.cancel_touch()
+    tab.reload()
+    expect before < reached == setting_of(tab, handle)
   }
 }
