@@ -10,20 +10,18 @@ and eight lanes with three rosettes each. Your rails, rollers and rosettes are k
 and a layout can be shared as a link. The **?** button explains the rest.
 
     stet run --watch    # serves it at http://127.0.0.1:8080
-    stet test           # needs Chromium, for the page tests
+    stet test --scripts # needs Chromium, for the page tests
     stet prove
     stet release        # writes the site to site/dist
 
 It's written in Stet, whose pages are experimental. It has only been tried in Chromium.
 
-## A question for the owner
+## Dragging a handle
 
-**Is it right that changing the rails under or behind the roller ends the run?** You asked for a
-change of any trestle to pause it. But raising or pinching the rails under the roller would lift it,
-and its total energy never rises. Lowering them would leave it in the air. After a change behind it,
-its speed, its clock and its posts would come from rails that the drawings no longer show, and could
-win rosettes that no one set of rails earned. So those changes put it back at the foot. They could
-instead take it back just to where the old and new runs part.
+- **A setting changes only by as much as you move the pointer,** in both drawings and on the lathe.
+  A drag keeps the scale that the drawing had when you took hold, however the page then shifts.
+- **If the window changes size, the drag ends,** at the setting that it had reached. That's saved,
+  and undone like any other change. Zooming or turning a tablet ends it too.
 
 ## Adjusting the rails during a run
 
@@ -207,6 +205,8 @@ No proof says that the code can't panic.
   isn't Lofty, nor one to Lofty Brisk, except on Mill Rise.
 - Which changes keep a run and which end it. On generated rails, a change always keeps it if the
   roller hasn't come within 76 cm of the rails that move.
+- That a setting goes just as far as the pointer, while the page shifts, scrolls or resizes its
+  drawing, and that a change in the window's size ends the drag.
 - That putting the lathe away, or bringing it back, leaves the roller, the run and Undo alone.
 - That a run which is played to its end is shown from the side too, unless a view was picked.
 - That the page runs and keeps the layout that it draws, which is checked after every event of every
@@ -220,14 +220,14 @@ Which noises a run makes is tested, but nothing checks how they sound.
 
 ## The code
 
-It's all in site/src.
+It's all in site/src, but for test/large_font.mjs, which drags handles on the built site.
 
 - rules/ has the physics, the scoring and the lanes, with no vars or views. Its laws.stet,
   spare.stet and motion_proofs.stet are only for the prover. The laws repeat some of motion.stet's
   figures on purpose, so a change to the physics has to be made in both.
 - scene/ paints the canvas, through one camera that takes both views.
 - bench/ has the two drawings with handles, lathe/ has the lathe, and panel/ has the goals and the
-  rollers.
+  rollers. grip.stet follows the pointer for every handle.
 - workshop.stet holds the layout, show.stet plays the run back, and saved.stet keeps the notebook.
 
 The page uses Stet's look, icons, tabs, dialog, menus, toasts, tooltips, shortcuts and undo. It

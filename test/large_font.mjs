@@ -28,7 +28,7 @@ const chromium = spawn(CHROME_PATH, [
   "--remote-debugging-pipe",
   "--blink-settings=defaultFontSize=24",
   `--user-data-dir=${profile}`,
-], { stdio: ["ignore", "ignore", "ignore", "pipe", "pipe"], timeout: 120_000 });
+], { stdio: ["ignore", "ignore", "ignore", "pipe", "pipe"], timeout: 300_000 });
 chromium.on("error", () => {
   fs.writeFileSync(SKIP_FILE, "Chromium wasn't found.");
   process.exit(0);

@@ -1,4 +1,4 @@
-import test_tabs { css }
+import test_tabs { BrowserTab, becomes_true, css }
 import ./helpers { hold, move_to, open_page, setting_of }
 
 with test_tabs
@@ -35,45 +35,47 @@ const windows = [(1366, 768), (1366, 600), (1200, 768), (1024, 768), (768, 1024)
 
 fn a_few_pixels() -> F64 { F64(Random.below(17) - 8) }
 
-// The pointer moves once before the page is upset, and once after.
+// Drags a handle a few pixels, upsets the page, and moves the pointer again.
+fn drag_through(tab: BrowserTab, handle: Handle, upset: Upset) {
+  window = Random.below(windows.size)
+  tab.resize(windows[window].0, windows[window].1)
+  if upset == :verdict { tab.click("Skip to the end") }
+  before = setting_of(tab, handle.label)
+  (x, y) = hold(tab, handle.label)
+  scale = tab.bounding_box(css(handle.board)).width / handle.across
+  var exact = F64(before)
+  for turn in 0..2 {
+    if turn == 1 and upset == :scroll { tab.scroll_by(css("html"), 0.0, 5.0 * a_few_pixels()) }
+    (right, down) = (a_few_pixels(), a_few_pixels())
+    if turn == 1 and upset == :resize {
+      (width, height) = windows[(window + 1 + Random.below(windows.size - 1)) % windows.size]
+      tab.resize(width, height)
+
+      // A test's pointer can't leave the window.
+      move_to(tab, min(x + right, F64(width - 1)), min(y + down, F64(height - 1)))
+    } else {
+      move_to(tab, x + right, y + down)
+      exact = F64(before) + (right * handle.right + down * handle.down) / scale
+    }
+
+    is_true = F64(setting_of(tab, handle.label)).is_near(exact, 0.51)
+    expect (handle, upset, turn, is_true) == (handle, upset, turn, true)
+  }
+
+  // Whatever it came to is kept, as one step.
+  tab.pointer_up()
+  expect F64(setting_of(tab, handle.label)).is_near(exact, 0.51)
+  if setting_of(tab, handle.label) != before { tab.press("ctrl+z") }
+  expect setting_of(tab, handle.label) == before
+}
+
 test "a setting goes just as far as the pointer, until the window's size changes and ends the drag" {
   set_time_limit(240s)
   tab = open_page()
   tab.click("Your own")
   for handle in Handle.all {
     for upset in Upset.all {
-      for _ in 0..2 {
-        window = Random.below(windows.size)
-        tab.resize(windows[window].0, windows[window].1)
-        if upset == :verdict { tab.click("Skip to the end") }
-        before = setting_of(tab, handle.label)
-        (x, y) = hold(tab, handle.label)
-        scale = tab.bounding_box(css(handle.board)).width / handle.across
-        var exact = F64(before)
-        for is_upset in [false, true] {
-          if is_upset and upset == :scroll { tab.scroll_by(css("html"), 0.0, 5.0 * a_few_pixels()) }
-
-          if is_upset and upset == :resize {
-            other = windows[(window + 1 + Random.below(windows.size - 1)) % windows.size]
-            tab.resize(other.0, other.1)
-          }
-
-          (right, down) = (a_few_pixels(), a_few_pixels())
-          move_to(tab, x + right, y + down)
-          if not (is_upset and upset == :resize) {
-            exact = F64(before) + (right * handle.right + down * handle.down) / scale
-          }
-
-          is_true = F64(setting_of(tab, handle.label)).is_near(exact, 0.51)
-          expect (handle, upset, is_upset, is_true) == (handle, upset, is_upset, true)
-        }
-
-        // Whatever it came to is kept, as one step.
-        tab.pointer_up()
-        expect F64(setting_of(tab, handle.label)).is_near(exact, 0.51)
-        if setting_of(tab, handle.label) != before { tab.press("ctrl+z") }
-        expect setting_of(tab, handle.label) == before
-      }
+      for _ in 0..2 { drag_through(tab, handle, upset) }
     }
   }
 }
@@ -86,13 +88,25 @@ test "a drag that a turned tablet has ended is saved, and isn't then abandoned" 
   for handle in ["Height at trestle 7", "Waist"] {
     tab.resize(1024, 768)
     before = setting_of(tab, handle)
-    tab.hover(handle)
     tab.finger_down(handle, 10.0, 19.0)
     tab.finger_move(handle, 10.0, 9.0)
-    reached = setting_of(tab, handle)
+    (reached, stored) = (setting_of(tab, handle), tab.stored(:local, "uphill-notebook"))
     tab.resize(768, 1024)
+    expect becomes_true(1s, () => tab.stored(:local, "uphill-notebook") != stored)
     tab.cancel_touch()
     tab.reload()
     expect before < reached == setting_of(tab, handle)
   }
+}
+
+test "a finger whose drag has ended doesn't take part in another's" {
+  tab = open_page()
+  tab.finger_down("Height at trestle 7", 19.0, 19.0, finger: 1)
+  tab.finger_move("Height at trestle 7", 19.0, -19.0, finger: 1)
+  tab.press("ctrl+z")
+  tab.finger_down("Gap at trestle 4", 19.0, 19.0, finger: 2)
+  tab.finger_move("Height at trestle 7", 19.0, -20.0, finger: 1)
+  tab.finger_up(finger: 1)
+  tab.finger_move("Gap at trestle 4", 19.0, 9.0, finger: 2)
+  expect setting_of(tab, "Height at trestle 7") == 24 and setting_of(tab, "Gap at trestle 4") > 88
 }

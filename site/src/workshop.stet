@@ -38,6 +38,7 @@ var open_drag: Drag? = none
 pub live plan = @lane.plan()
 pub live trial = Trial(@plan, @layout)
 pub live is_dragging = @open_drag is not none
+pub live is_turning = @open_drag?.part == :roller
 pub live can_undo = @history.can_undo()
 pub live can_redo = @history.can_redo()
 

@@ -1,42 +1,34 @@
 // A drawing with a handle for each trestle, which can be dragged or moved by the arrow keys.
 import icons { Icon }
+import ../grip
 import ../rules/dials { Dial }
 import ../rules/rails { TrestleIndex, trestle_count }
 import ../workshop
 import ./drawings { GapDrawing, HeightDrawing }
 import ./sheet
 
-// A handle that's held. It was picked up at `from_y` and `setting`, on this `side` of the middle.
-data Grip { index: TrestleIndex, pointer: Int, setting: Int, from_y: F64, side: F64 }
+// The handle that was last picked up. It was at `setting`, on this `side` of the middle.
+data Pickup { index: TrestleIndex, setting: Int, side: F64 }
 
 pub view Bench(dial: Dial) {
   var pressed: TrestleIndex? = none
-  var grip: Grip? = none
+  var pickup: Pickup? = none
 
   // A handle only says that it was pressed. The event goes on to the board, which can measure it.
   fn take_hold(event: PointerEvent) {
     index = @pressed.take() else return
-    if event.button != 0 or workshop.is_dragging { return }
-    workshop.begin_drag(:trestle)
-    @grip = Grip {
+    if not grip.take_hold(event, :trestle, sheet.width) { return }
+    @pickup = Pickup {
       index,
-      pointer: event.id,
       setting: dial.setting(workshop.layout, index),
-      from_y: y_of(event),
       side: 1.0.copysign(event.y * sheet.height / event.height - sheet.middle),
     }
   }
 
   fn follow(event: PointerEvent) {
-    held = @grip else return
-    if held.pointer != event.id { return }
-    workshop.drag(dial, held.index, held.setting_at(dial, y_of(event)))
-  }
-
-  fn let_go(event: PointerEvent, is_canceled: Bool) {
-    if @grip?.pointer != event.id { return }
-    @grip = none
-    if is_canceled { workshop.cancel_drag() } else { workshop.end_drag() }
+    held = @pickup else return
+    (_, down) = grip.moved(event) else return
+    workshop.drag(dial, held.index, held.setting_after(dial, down))
   }
 
   <section class="bench bench-{dial.name}" aria-label={heading(dial)}>
@@ -48,8 +40,8 @@ pub view Bench(dial: Dial) {
       class="board"
       on.pointerdown={take_hold(event)}
       on.pointermove={follow(event)}
-      on.pointerup={let_go(event, false)}
-      on.pointercancel={let_go(event, true)}
+      on.pointerup={grip.let_go(event, false)}
+      on.pointercancel={grip.let_go(event, true)}
     >
       <svg viewBox="0 0 {sheet.width} {sheet.height}" aria-hidden="true">
         <rect
@@ -74,13 +66,9 @@ table heading(dial: Dial) -> Str {
   :gap    => "Spread and pinch"
 }
 
-// This is measured in the window, since the board can shift when a change clears the verdict.
-fn y_of(event: PointerEvent) -> F64 { event.client_y * sheet.height / event.height }
-
 // The handle moves as far as the pointer has. A gap is its distance from the middle, on either
 // side.
-fn Grip.setting_at(self, dial: Dial, to_y: F64) -> Int {
-  moved = to_y - @from_y
+fn Pickup.setting_after(self, dial: Dial, moved: F64) -> Int {
   cm = match dial {
     :height => F64(@setting) - moved / sheet.units_per_height
     :gap => (F64(@setting) + @side * moved / sheet.units_per_gap).abs()

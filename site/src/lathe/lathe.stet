@@ -3,6 +3,7 @@
 import icons { Icon }
 import widgets/menus
 import ../bench/sheet { points }
+import ../grip
 import ../rules/roller { Roller, stock }
 import ../rules/shape {
   Limit, Setting, Shape, fattest_waist, most_liters, narrowest, thinnest_tip, thinnest_waist,
@@ -22,8 +23,8 @@ const ruler = 85.0
 // Every setting meets a limit before it gets this far, either way.
 const far = 1000
 
-// A handle that's held. It was picked up at `from`, when its setting was `size`.
-data Grip { setting: Setting, pointer: Int, size: Int, from: (F64, F64) }
+// The handle that was last picked up, when its setting was `size`.
+data Pickup { setting: Setting, size: Int }
 
 pub var is_away = false
 
@@ -35,7 +36,7 @@ pub fn bring_out() {
 pub view Lathe(shape: Shape) {
   var selected = Setting.waist
   var pressed: Setting? = none
-  var grip: Grip? = none
+  var pickup: Pickup? = none
 
   // The limit that last stopped a handle, which is told for as long as the shape stays as it was.
   var stop: (Limit, Roller)? = none
@@ -49,26 +50,19 @@ pub view Lathe(shape: Shape) {
   // As on the benches, a handle only says that it was pressed, and the board measures the event.
   fn take_hold(event: PointerEvent) {
     setting = @pressed.take() else return
-    if event.button != 0 or workshop.is_dragging { return }
-    workshop.begin_drag(:roller)
-    @grip = Grip { setting, pointer: event.id, size: shape.size(setting), from: place_of(event) }
+    if not grip.take_hold(event, :roller, across) { return }
+    @pickup = Pickup { setting, size: shape.size(setting) }
   }
 
   fn follow(event: PointerEvent) {
-    held = @grip else return
-    if held.pointer != event.id { return }
-    tell(workshop.drag_shape(held.setting, held.size_at(place_of(event))))
-  }
-
-  fn let_go(event: PointerEvent, is_canceled: Bool) {
-    if @grip?.pointer != event.id { return }
-    @grip = none
-    if is_canceled { workshop.cancel_drag() } else { workshop.end_drag() }
+    held = @pickup else return
+    moved = grip.moved(event) else return
+    tell(workshop.drag_shape(held.setting, held.size_after(moved)))
   }
 
   // A handle that's still held would never hear that it was let go.
   fn put_away() {
-    if @grip is not none { workshop.end_drag() }
+    if workshop.is_turning { workshop.end_drag() }
     @is_away = true
     Window.focus("your-own")
   }
@@ -98,8 +92,8 @@ pub view Lathe(shape: Shape) {
       class="board"
       on.pointerdown={take_hold(event)}
       on.pointermove={follow(event)}
-      on.pointerup={let_go(event, false)}
-      on.pointercancel={let_go(event, true)}
+      on.pointerup={grip.let_go(event, false)}
+      on.pointercancel={grip.let_go(event, true)}
     >
       <Drawing shape={shape} selected={@selected}/>
       for setting in Setting.all {
@@ -146,15 +140,10 @@ table short_title(setting: Setting) -> Str {
   else            => setting.title
 }
 
-// This is measured in the window, since the board can shift when a change clears the verdict.
-fn place_of(event: PointerEvent) -> (F64, F64) {
-  (event.client_x * across / event.width, event.client_y * down / event.height)
-}
-
 // The handle moves as far as the pointer has. The width's takes both tips with it.
-fn Grip.size_at(self, to: (F64, F64)) -> Int {
-  moved = if @setting == :width { 2.0 * (to.0 - @from.0) } else { @from.1 - to.1 }
-  @size + moved.round().to_int_clamped(-far, far)
+fn Pickup.size_after(self, moved: (F64, F64)) -> Int {
+  cm = if @setting == :width { 2.0 * moved.0 } else { -moved.1 }
+  @size + cm.round().to_int_clamped(-far, far)
 }
 
 fn handle_place(shape: Shape, setting: Setting) -> (F64, F64) {
