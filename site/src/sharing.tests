@@ -215,3 +215,44 @@ test "no links, stock rollers or work on another lane cost you a roller that you
     expect (step, saved.contains(`{"width":200,"radii":[62,48,34,20,6]}`)) == (step, true)
   }
 }
+
+const swap_button = "Swap with the rails that are set aside"
+const aside_notice = "Your own rails are set aside. The swap button brings them back."
+const top_on_orchard = "orchard.top.0_10.-5_20.12_30.18_40.24_50.30_60.36_70.42_80"
+const raised_orchard = "orchard.cone.0_10.4_36.8_62.12_88.16_114.20_140.24_166.29_192"
+
+// Raises the first lane's last trestle to 29, follows a link, and presses these buttons.
+fn compare_with_a_link(buttons: [Str]) -> BrowserTab {
+  tab = open_page()
+  tab.press_in("Height at trestle 8", "up")
+  tab.visit("/?rails={top_on_orchard}")
+  for button in buttons { tab.click(button) }
+  tab
+}
+
+test "after Undo of a link, a change to your own rails is an ordinary one" {
+  tab = compare_with_a_link(["Undo"])
+  tab.press_in("Height at trestle 8", "up")
+  expect not tab.is_visible(aside_notice) and not tab.is_visible(swap_button)
+  tab.reload()
+  expect settings(tab, "height") == "0 4 8 12 16 20 24 30" and not tab.is_visible(swap_button)
+}
+
+test "Undo and Redo of a link don't save its rails" {
+  tab = compare_with_a_link(["Undo", "Redo", "Undo", "Redo"])
+  expect not tab.is_visible(aside_notice) and not tab.is_visible(swap_button)
+  expect link_of(tab) == top_on_orchard
+  tab.reload()
+  expect link_of(tab) == raised_orchard
+}
+
+test "the first change to a link's rails saves them, even after Undo and Redo" {
+  tab = compare_with_a_link(["Undo", "Redo", "Undo", "Redo"])
+  expect not tab.is_visible(aside_notice)
+  tab.press_in("Height at trestle 8", "up")
+  expect tab.is_visible(aside_notice)
+  tab.reload()
+  expect link_of(tab) == top_on_orchard.replace("42_80", "43_80")
+  tab.click(swap_button)
+  expect link_of(tab) == raised_orchard
+}
