@@ -86,8 +86,11 @@ Choose **Your own**, the sixth roller, and a lathe opens to shape it on.
   if rails ahead or behind could hold it. It then falls through those rails.
 - **A near miss never reads as a win.** A post's time is shown rounded up, and a climb rounded down.
 - **The first trestle's height is fixed,** since every climb is measured from it.
-- **A link doesn't cost you your own rails.** Its rails aren't saved until you work on them. Then
-  yours are set aside, and a button swaps through all that have been set aside on that lane.
+- **A link doesn't cost you your own rails.** Its rails aren't saved until you change them or its
+  roller. Then yours are set aside, and a button swaps through all that have been set aside on that
+  lane. From then on, Undo and Redo save what they show.
+- **Undo and Redo of the link itself save nothing,** however often you press them. After Undo, a
+  change to your own rails is an ordinary one, and Redo no longer brings the link's back.
 - **Tabs share one notebook.** When one changes a lane's rails, any other on that lane takes them up,
   and drops its own run and Undo.
 - **Undo ends at a change of lane, or a reload.** So **Start this lane over** is final once you
@@ -167,7 +170,7 @@ No proof says that the code can't panic.
   moves neither the clock nor the camera. Which changes pass is only tested. (`adjusting.stet`,
   `reel.stet`)
 - **Setting rails aside and swapping lose no saved layout or rosette.** Saving or winning doesn't
-  touch the rails that are set aside. A link's rails aren't saved until you work on them, so a swap
+  touch the rails that are set aside. A link's rails aren't saved until you change them, so a swap
   before then does drop those. That swapping comes to every layout in turn is only tested.
   (`notebook.stet`)
 - **A roller of your own keeps every limit.** That's checked whenever one is made or read, and the
@@ -200,6 +203,8 @@ No proof says that the code can't panic.
 - The liters that the lathe shows, and your own roller's resistance to spin, which are compared with
   a stack of thin disks.
 - The copies that Start from makes, reading and writing links, and that old saves still open.
+- When a link's rails are saved and yours set aside, which is compared with a plain model on drawn
+  steps.
 - What the verdict says, and that the water settles.
 - Which gaps each lane fixes, that all 24 rosettes can be won, and that one known answer to Brisk
   isn't Lofty, nor one to Lofty Brisk, except on Mill Rise.

@@ -6,6 +6,8 @@ import ./helpers {
 with test_tabs
 
 const shared = "/?rails=tramway.top.0_10.-5_20.12_30.18_40.24_50.30_60.36_70.42_80"
+const swap_button = "Swap with the rails that are set aside"
+const aside_notice = "Your own rails are set aside. The swap button brings them back."
 
 test "a friend who follows a copied link gets the same lane, rails and roller" {
   tab = open_page()
@@ -67,23 +69,22 @@ test "nor does comparing the two by Undo and Redo" {
 }
 
 test "rails that were set aside come back in turn, even after a reload" {
-  swap = "Swap with the rails that are set aside"
   tab = visit_with_own_rails()
-  expect not tab.is_visible(swap)
+  expect not tab.is_visible(swap_button)
   tab.press_in("Gap at trestle 1", "up")
-  expect tab.is_visible("Your own rails are set aside. The swap button brings them back.")
+  expect tab.is_visible(aside_notice)
   tab.visit(shared)
   tab.press_in("Gap at trestle 2", "up")
   tab.reload()
   expect settings(tab, "gap") == "10 21 30 40 50 60 70 80"
   for gaps in ["11 20 30 40 50 60 70 80", own_gaps, "10 21 30 40 50 60 70 80"] {
-    tab.click(swap)
+    tab.click(swap_button)
     expect settings(tab, "gap") == gaps and tab.is_disabled("Undo")
   }
 
   // Rails that have come back are no longer spare, so changing them leaves no old copy in the line.
   tab.press_in("Gap at trestle 2", "up")
-  tab.click(swap)
+  tab.click(swap_button)
   expect settings(tab, "gap") == "11 20 30 40 50 60 70 80"
   tab.resize(340, 700)
   expect not tab.overflows_horizontally(css("html"))
@@ -163,7 +164,7 @@ test "a link with a stock roller leaves your own at hand, and sets it aside with
   tab.click("Your own")
   expect link_of(tab).starts_with("tramway.own_190_56_53_44_30_9.0_10.")
   tab.click("Start this lane over")
-  tab.click("Swap with the rails that are set aside")
+  tab.click(swap_button)
   expect link_of(tab) == own
 }
 
@@ -177,7 +178,7 @@ test "a roller that you turned is set aside for a link's, even on rails that are
   tab.press_in("Height at trestle 3", "up")
   tab.reload()
   expect shape_of(tab) == "230 72 48 30 16 6"
-  tab.click("Swap with the rails that are set aside")
+  tab.click(swap_button)
   expect link_of(tab) == culvert.replace("own_230_72_48_30_16_6", "cone")
   tab.click("Your own")
   expect shape_of(tab) == "200 62 48 34 20 6"
@@ -188,7 +189,6 @@ type Detour = own_link | stock_link | choose_stock | choose_own | raise | swap |
 // None of these steps turns a roller on this lane, so none may lose the one that's there.
 test "no links, stock rollers or work on another lane cost you a roller that you turned" {
   set_time_limit(240s)
-  swap = "Swap with the rails that are set aside"
   tab = open_page()
   open_lane(tab, 4)
   tab.click("Your own")
@@ -201,7 +201,7 @@ test "no links, stock rollers or work on another lane cost you a roller that you
       :choose_stock => tab.click("Lemon")
       :choose_own => tab.click("Your own")
       :raise => tab.press_in("Height at trestle 3", "up")
-      :swap => if tab.is_visible(swap) { tab.click(swap) }
+      :swap => if tab.is_visible(swap_button) { tab.click(swap_button) }
       :elsewhere => {
         open_lane(tab, 1)
         tab.click("Your own")
@@ -216,8 +216,6 @@ test "no links, stock rollers or work on another lane cost you a roller that you
   }
 }
 
-const swap_button = "Swap with the rails that are set aside"
-const aside_notice = "Your own rails are set aside. The swap button brings them back."
 const top_on_orchard = "orchard.top.0_10.-5_20.12_30.18_40.24_50.30_60.36_70.42_80"
 const raised_orchard = "orchard.cone.0_10.4_36.8_62.12_88.16_114.20_140.24_166.29_192"
 

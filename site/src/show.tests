@@ -211,6 +211,8 @@ test "so do undoing a link, a swap and another tab's change" {
   tab.press_in("Height at trestle 8", "up")
   tab.visit("/?rails=orchard.cone.0_10.4_36.8_62.12_88.16_114.20_140.24_166.30_192")
   for button in ["Undo", "Redo", "Swap with the rails that are set aside"] {
+    // There's nothing to swap with until the link's rails are changed.
+    if button.starts_with("Swap") { tab.press_in("Height at trestle 8", "up") }
     pause_early(tab)
     tab.click(button)
     expect (button, is_at_the_foot(tab)) == (button, true)

@@ -24,8 +24,11 @@ pub var selected: TrestleIndex = 3
 // The notebook's layout for this lane, when this tab last read or wrote it.
 var kept = saved.notebook.layout(saved.notebook.open)
 
-// A link's rails have been set up, and nothing has yet been saved over the player's own.
-var is_borrowing = false
+// A link's layout, until the next change. Undo and Redo can show it, but don't save it.
+var borrowed: Layout? = none
+
+// A link's layout has been changed, and nothing has yet been saved over the player's own.
+var is_replacing_own = false
 
 var history = undo.History<Version>.new()
 
@@ -46,8 +49,8 @@ pub live can_redo = @history.can_redo()
 tested claim @trial.run.course.rails == @layout.rails and @trial.run.course.roller == @layout.roller
 tested claim @trial.plan == @lane.plan()
 
-// They're also the ones that are saved, unless they're being dragged or are a link's.
-tested claim @is_dragging or @is_borrowing or @layout == saved.notebook.layout(@lane)
+// They're also the ones that are saved, unless they're being dragged or are an unchanged link's.
+tested claim @is_dragging or @layout == @borrowed or @layout == saved.notebook.layout(@lane)
 
 pub fn open(next: Lane) {
   if next == @lane { return }
@@ -63,15 +66,15 @@ pub fn catch_up() {
   if saved.notebook.layout(@lane) != @kept { load() }
 }
 
-// Sets up someone else's rails. They aren't saved until you work on them, and then your own are set
+// Sets up someone else's rails. They aren't saved until you change them, and then your own are set
 // aside. If they come with a stock roller, yours stays at hand, as it does when you choose one.
 pub fn borrow(next: Lane, linked: Layout) {
   open(next)
-  borrowed = Layout { ..@layout.with_roller(linked.roller), rails: linked.rails }
-  if borrowed == @layout { return }
+  offered = Layout { ..@layout.with_roller(linked.roller), rails: linked.rails }
+  if offered == @layout { return }
   record(:whole, @layout)
-  @is_borrowing = true
-  put(:whole, borrowed)
+  @borrowed = offered
+  put(:whole, offered)
 }
 
 pub fn swap() {
@@ -121,6 +124,8 @@ pub fn end_drag() {
   ended = @open_drag.take() else return
   if ended.before == @layout { return }
   record(ended.part, ended.before)
+  if @borrowed == ended.before { @is_replacing_own = true }
+  @borrowed = none
   keep()
 }
 
@@ -155,20 +160,20 @@ fn retrace(part: Part, to: Version) {
 // Starts afresh from the notebook's layout.
 fn load() {
   @kept = saved.notebook.layout(@lane)
-  (@layout, @open_drag, @is_borrowing) = (@kept, none, false)
+  (@layout, @open_drag, @borrowed, @is_replacing_own) = (@kept, none, none, false)
   @history.clear()
   show.reset()
 }
 
 fn keep() {
-  if @layout == @kept { return }
-  if @is_borrowing and @kept != @plan.start {
+  if @layout == @kept or @layout == @borrowed { return }
+  if @is_replacing_own and @kept != @plan.start {
     saved.set_aside(@lane)
     toasts.show("Your own rails are set aside. The swap button brings them back.")
   }
 
   saved.keep_layout(@lane, @layout)
-  (@kept, @is_borrowing) = (@layout, false)
+  (@kept, @is_replacing_own) = (@layout, false)
 }
 
 fn turned(dial: Dial, index: TrestleIndex, cm: Int) -> Layout {
