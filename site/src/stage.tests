@@ -170,3 +170,28 @@ test "so it does when a roller of your own drops" {
     3.99,
   )
 }
+
+test "a roller that's lying in the brook reads as still, though it was moving as it fell" {
+  tab = open_page()
+  open_lane(tab, 4)
+  skip(tab)
+  expect text_of(tab, ".clock") == "5.9 s" and text_of(tab, ".verdict h3") == "Into the brook"
+  expect text_of(tab, ".verdict p").starts_with("At 3.58 m ")
+  expect text_of(tab, ".gauges dd").ends_with(" | down 132.7 cm | none | 0 cm/s | 0 rpm")
+  expect text_of(tab, ".energy li") == "Height 0% | Travel 0% | Spin 0% | Lost 100%"
+
+  tab.type("Time in the run", "950")
+  [_, _, _, speed, spin] = tab.texts(css(".gauges dd")) else panic("there aren't five gauges")
+  expect text_of(tab, ".clock") == "5.6 s" and spin == "64 rpm"
+  expect (speed.replace(" cm/s", "").to_int() else panic("no speed")) > 100
+}
+
+test "so does one that drops into the brook at the foot" {
+  tab = open_page(
+    "/?rails=barn.own_100_60_47_34_20_7.0_110.4_140.8_168.12_192.16_212.20_228.23_240.26_250"
+  )
+  skip(tab)
+  expect text_of(tab, ".clock") == "0.4 s"
+  expect text_of(tab, ".gauges dd") == "level | down 82.0 cm | none | 0 cm/s | 0 rpm"
+  expect text_of(tab, ".energy li") == "Height 0% | Travel 0% | Spin 0% | Lost 100%"
+}
