@@ -1,4 +1,6 @@
+import ./pose { pose_at }
 import ./rails { Rails }
+import ./roller { Roller }
 
 expect rise_text(123_400) == "up 12.3 cm"
   and rise_text(-600) == "down 0.1 cm"
@@ -16,4 +18,21 @@ test "a log that has made 10 of its 28 cm has two thirds of its motion in travel
 test "a roller that never moves keeps all of its height" {
   run = Run(Rails([0; 8], [100; 8]), :log)
   expect budget(run, run.first()) == Budget { height: 1.0, travel: 0.0, spin: 0.0, lost: 0.0 }
+}
+
+// Some of these runs start high, since few random rails would get the roller going.
+test "at the end of any run it reads as still, and one that dropped has lost all that it had" (
+  rails: Rails,
+  roller: Roller,
+  is_launched: Bool,
+) {
+  set_time_limit(120s)
+  var tried = rails
+  if is_launched { (tried.trestles[0].height, tried.trestles[0].gap) = (80, 10) }
+  run = Run(tried, roller)
+  now = pose_at(run, run.seconds()).now
+  expect speed_text(now) == "0 cm/s" and spin_text(run, now) == "0 rpm"
+  if run.ending() == :dropped {
+    expect budget(run, now) == Budget { height: 0.0, travel: 0.0, spin: 0.0, lost: 1.0 }
+  }
 }

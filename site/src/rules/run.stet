@@ -17,6 +17,8 @@ pub type Run { pub readonly course: Course, pub readonly instants: List<Instant>
   claim every i in 1..@instants.size { leads(@course, @instants[i - 1], @instants[i]) }
   claim is_over(@course, @instants[@instants.size - 1])
   claim @instants[0].leg == :outward and @instants[0].seconds == 0.0
+  // However it ends, the roller is at rest, so no gauge shows a still one as moving.
+  claim @instants[@instants.size - 1].motion == 0
 
 pub fn Run.new(rails: Rails, roller: Roller) -> Run {
   claim result.course.rails == rails and result.course.roller == roller
