@@ -80,8 +80,9 @@ Choose **Your own**, the sixth roller, and a lathe opens to shape it on.
 - **It's let go from a balance on the end of the rails,** and gathers speed evenly over its first
   centimeter. If that centimeter is over a hole, it tips in.
 - **A roller that turns back** is chocked where it next stops. One that drops falls straight down,
-  and wins no rosette, whatever it had scored. The water then settles. The verdict only suggests a
-  wider roller if there can be one, so never at 260 cm.
+  and wins no rosette, whatever it had scored. The brook stops it dead, so the gauges show all of
+  its energy as lost. The water then settles. The verdict only suggests a wider roller if there can
+  be one, so never at 260 cm.
 - **A roller doesn't bridge a hole.** It drops as soon as the gap under its axle is too wide, even
   if rails ahead or behind could hold it. It then falls through those rails.
 - **A near miss never reads as a win.** A post's time is shown rounded up, and a climb rounded down.
@@ -140,6 +141,8 @@ No proof says that the code can't panic.
   place, and gets to one only if it has the energy to clear the rails there. It loses its travel and
   keeps just the spin that it had, and then it only goes down, until it's in the brook.
   (`seat.stet`, `laws.stet`, `run.stet`)
+- **Every run ends with the roller at rest.** The brook takes all of its travel and spin, as the bale
+  does. (`laws.stet`, `run.stet`)
 
 ### How it scores
 

@@ -7,7 +7,7 @@ import ./seat { Seat, cuts_into, seat_at }
 import ./units { meters }
 
 // The roller is at the height that the rails give it, and rolls on its seat's radius. Or else
-// they're too far apart to hold it.
+// they're too far apart to hold it, and if it has got to the brook, it lies still.
 pub spec fn places(course: Course, now: Instant) -> Bool {
   is_on_its_seat = if now.seat is some(seat) {
     now.height == seat.height
@@ -19,6 +19,7 @@ pub spec fn places(course: Course, now: Instant) -> Bool {
 
   now.seat == seat_at(course.rails, course.roller, now.mark)
     and is_on_its_seat
+    and (now.motion == 0 or not is_afloat(course, now))
     and now.motion >= 0
     and now.height >= -1_100_000
     and now.energy() <= 1_600_000
@@ -37,7 +38,7 @@ pub spec fn follows(before: Instant, after: Instant) -> Bool {
 
 // Which step comes next, and what it does.
 pub spec fn leads(course: Course, before: Instant, after: Instant) -> Bool {
-  from = before.seat else return falls(before, after)
+  from = before.seat else return falls(course, before, after)
   if is_held(course, before) { return stops(before, after) }
 
   after.mark == mark_ahead(before)
@@ -49,10 +50,13 @@ pub spec fn leads(course: Course, before: Instant, after: Instant) -> Bool {
     })
 }
 
-// A run goes on until the roller is in the brook, or is at rest and held there.
+// A run goes on until the roller is at rest, and is in the brook or held on the rails.
 pub spec fn is_over(course: Course, now: Instant) -> Bool {
-  is_afloat = now.height <= (-105 + course.roller.waist() / 2) * 10_000
-  if now.seat is none { is_afloat } else { now.motion == 0 and is_held(course, now) }
+  now.motion == 0 and (if now.seat is none { is_afloat(course, now) } else { is_held(course, now) })
+}
+
+spec fn is_afloat(course: Course, now: Instant) -> Bool {
+  now.height <= (-105 + course.roller.waist() / 2) * 10_000
 }
 
 // The roller is chocked, or at an end of the lane, or the next centimeter would leave it less than
@@ -102,12 +106,15 @@ pub spec fn slips(before: Instant, after: Instant) -> Bool {
     and after.angle >= before.angle
 }
 
-// The centimeter that it falls becomes travel, and none of it spin.
-pub spec fn falls(before: Instant, after: Instant) -> Bool {
+// The centimeter that it falls becomes travel, and none of it spin. The brook takes all of both.
+pub spec fn falls(course: Course, before: Instant, after: Instant) -> Bool {
   after.height == before.height - 10_000
-    and after.energy() == before.energy()
-    and (spin_energy(after) - spin_energy(before)).abs() <= 1e-6
     and after.angle >= before.angle
+    and (if is_afloat(course, after) {
+      after.motion == 0
+    } else {
+      after.energy() == before.energy() and (spin_energy(after) - spin_energy(before)).abs() <= 1e-6
+    })
 }
 
 // It stops where it is. It may then come back, if it was going out and hasn't got to the top.

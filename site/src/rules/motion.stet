@@ -149,11 +149,11 @@ fn Course.slip_through(self, now: Instant, mark: Mark) -> Instant {
   next
 }
 
-// The roller falls a centimeter, and spins on as it was.
+// The roller falls a centimeter, and spins on as it was, until the brook stops it.
 fn Course.fall(self, now: Instant) -> Instant {
   proved require places(self, now), now.seat is none, not @is_afloat(now)
   claim places(self, result) and follows(now, result)
-  claim laws.falls(now, result)
+  claim laws.falls(self, now, result)
 
   motion = now.motion + microns_per_cm
   spin_share = F64(now.motion) * now.spin_share / F64(motion)
@@ -164,6 +164,7 @@ fn Course.fall(self, now: Instant) -> Instant {
   proof spins_on(now, @gyration, seconds)
   next.seconds += seconds
   next.angle += now.spin(@gyration) * seconds
+  if @is_afloat(next) { next.motion = 0 }
   next
 }
 

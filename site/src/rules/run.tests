@@ -77,7 +77,7 @@ test "a roller that comes back unwinds, and is at the same angle at each place a
   for now in homeward { expect now.angle.is_near(run.instants[now.mark].angle, 1e-9) }
 }
 
-test "a roller that drops through loses its travel, and spins on as it was" {
+test "a roller that drops through loses its travel, and spins on as it was until the brook" {
   run = Run(Rails([0, -10, -20, -30, -30, -30, -30, -30], [10, 10, 10, 10, 181, 10, 10, 10]), :log)
   (held, dropped) = (run.instants[399], run.instants[400])
   expect held.speed() > 1.5 and dropped.speed() == 0.0
@@ -86,7 +86,7 @@ test "a roller that drops through loses its travel, and spins on as it was" {
   expect (dropped.motion - held.motion / 3).abs() <= 1
   spin = held.speed() / 0.3
   for now in run.instants[400..] {
-    expect now.spin(run.course.gyration).is_near(spin, 1e-4)
+    expect now.spin(run.course.gyration).is_near(if now == run.last() { 0.0 } else { spin }, 1e-4)
     expect (now.angle - held.angle).is_near(spin * (now.seconds - held.seconds), 1e-4)
   }
 }
