@@ -47,7 +47,8 @@ export async function inChromium(fontSize, steps) {
 }
 
 function serve(request, response) {
-  const file = path.join(SITE, request.url === "/" ? "index.html" : request.url);
+  const { pathname } = new URL(request.url, origin);
+  const file = path.join(SITE, pathname === "/" ? "index.html" : pathname);
   if (!fs.existsSync(file)) return response.writeHead(404).end();
   response.setHeader("content-type", types[path.extname(file)] ?? "application/octet-stream");
   response.end(fs.readFileSync(file));
@@ -90,9 +91,9 @@ export const mouse = (type, x, y) =>
 export const resize = (width, height) =>
   send("Emulation.setDeviceMetricsOverride", { width, height, deviceScaleFactor: 1, mobile: false });
 
-export async function openAfresh() {
+export async function openAfresh(address = origin) {
   await send("Storage.clearDataForOrigin", { origin, storageTypes: "local_storage" });
-  await send("Page.navigate", { url: origin });
+  await send("Page.navigate", { url: address });
   await until(`${control("Skip to the end")} !== null`);
 }
 
