@@ -92,6 +92,8 @@ Choose **Your own**, the sixth roller, and a lathe opens to shape it on.
   lane. From then on, Undo and Redo save what they show.
 - **Undo and Redo of the link itself save nothing,** however often you press them. After Undo, a
   change to your own rails is an ordinary one, and Redo no longer brings the link's back.
+- **If the browser won't copy a link,** a notice gives it as text to select. That stays until you
+  close it, or press the button again, so there's only ever one.
 - **Tabs share one notebook.** When one changes a lane's rails, any other on that lane takes them up,
   and drops its own run and Undo.
 - **Undo ends at a change of lane, or a reload.** So **Start this lane over** is final once you
@@ -208,6 +210,7 @@ No proof says that the code can't panic.
 - The copies that Start from makes, reading and writing links, and that old saves still open.
 - When a link's rails are saved and yours set aside, which is compared with a plain model on drawn
   steps.
+- That the notice of a link that wasn't copied fits the window, and can be selected and closed.
 - What the verdict says, and that the water settles.
 - Which gaps each lane fixes, that all 24 rosettes can be won, and that one known answer to Brisk
   isn't Lofty, nor one to Lofty Brisk, except on Mill Rise.
@@ -228,7 +231,8 @@ Which noises a run makes is tested, but nothing checks how they sound.
 
 ## The code
 
-It's all in site/src, but for test/large_font.mjs, which drags handles on the built site.
+It's all in site/src. The scripts in test/ drive the built site with a large font, scrollbars and
+a denied clipboard, which a page test can't have.
 
 - rules/ has the physics, the scoring and the lanes, with no vars or views. Its laws.stet,
   spare.stet and motion_proofs.stet are only for the prover. The laws repeat some of motion.stet's

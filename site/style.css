@@ -345,6 +345,11 @@ main { display: grid; }
 .end-view .post { fill: #2f3a44; }
 .end-view .radius { stroke: var(--truth); stroke-width: 3; }
 
+/* The notice with a button holds a link, which has no spaces to break at and needs all the width. */
+
+.toast:has(button:not(.toast-dismiss)) { display: grid; grid-template-columns: 1fr auto; gap: 4px; overflow-wrap: anywhere; }
+.toast button:not(.toast-dismiss) { grid-area: 2 / 1; justify-self: start; }
+
 /* The help */
 
 .help { width: min(36rem, 100vw - 2rem); max-width: none; background: var(--sheet); }

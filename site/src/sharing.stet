@@ -5,15 +5,18 @@ import widgets/toasts
 import ./rules/link
 import ./workshop
 
+// If the browser won't copy it, this waits on a notice that gives the link. So the next press takes
+// that notice away.
 pub action copy_link() {
-  skip if running
+  restart if running
 
   here = "{window.location.origin}{window.location.pathname}"
   address = "{here}?rails={link.write(workshop.lane, workshop.layout)}"
   if await Clipboard.write(address) {
     toasts.show("A link to these rails is on your clipboard.", kind: :success)
   } else {
-    toasts.show("This browser wouldn't copy the link. It's {address}", duration: 0s)
+    notice = "This browser wouldn't copy the link. It's {address}"
+    _ = await toasts.show_with_button(notice, "Done", duration: 0s)
   }
 }
 
