@@ -7,17 +7,19 @@ import http from "node:http";
 import os from "node:os";
 import path from "node:path";
 
-const { SITE, PORT, SKIP_FILE, CHROME_PATH = "chromium" } = process.env;
+const { SITE, SKIP_FILE, CHROME_PATH = "chromium" } = process.env;
 const types = { ".html": "text/html", ".css": "text/css", ".js": "text/javascript" };
 
-export const origin = `http://127.0.0.1:${PORT}`;
+const server = http.createServer(serve).listen(0, "127.0.0.1").unref();
+await once(server, "listening");
+
+export const origin = `http://127.0.0.1:${server.address().port}`;
 
 const waiting = [];
 let chromium, sessionId;
 
 // Takes these steps in a tab, whose scrollbars take up room. `fontSize` is the browser's, in pixels.
 export async function inChromium(fontSize, steps) {
-  const server = http.createServer(serve).listen(PORT, "127.0.0.1");
   const profile = fs.mkdtempSync(path.join(os.tmpdir(), "uphill-"));
   chromium = spawn(CHROME_PATH, [
     "--headless",
