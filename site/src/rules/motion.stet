@@ -107,7 +107,7 @@ fn Course.roll(self, now: Instant, from: Seat, to: Seat) -> Instant? {
   var next = Instant { ..now, mark: to.mark, height: to.height, seat: to, motion, spin_share }
   seconds = 2.0 * distance / (now.speed() + next.speed())
   prove 0.009 <= distance <= 2.0 and 0.01 <= turn <= 40.0
-  prove spin_share <= 0.9965
+  proof leaves_some_travel(to.radius, @gyration)
   proof takes_time(now, next, distance)
   proof adds_up(now.angle, turn * F64(to.mark - from.mark))
   next.seconds += seconds

@@ -34,3 +34,8 @@ proof fn rounds_down(motion: Int, share: Share) {
 
   prove 0.0 <= exact <= F64(motion)
 }
+
+proof fn leaves_some_travel(radius: Int, gyration: Gyration) {
+  require 60_000 <= radius <= 750_000
+  claim rolling_spin_share(radius, gyration) <= 0.9965
+}
