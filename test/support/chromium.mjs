@@ -32,10 +32,7 @@ export async function inChromium(fontSize, steps) {
     fs.writeFileSync(SKIP_FILE, "Chromium wasn't found.");
     process.exit(0);
   });
-  const closed = once(chromium, "close").then(() => {
-    server.close();
-    fs.rmSync(profile, { recursive: true, force: true, maxRetries: 5 });
-  });
+  const closed = once(chromium, "close");
 
   try {
     hearReplies();
@@ -43,8 +40,12 @@ export async function inChromium(fontSize, steps) {
     ({ sessionId } = await send("Target.attachToTarget", { targetId, flatten: true }));
     await steps();
   } finally {
-    chromium.kill();
+    sessionId = undefined;
+    send("Browser.close");
     await closed;
+
+    // Its helpers may still be writing there for a moment.
+    await fs.promises.rm(profile, { recursive: true, maxRetries: 10 });
   }
 }
 
