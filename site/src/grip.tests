@@ -1,7 +1,20 @@
 import test_tabs { BrowserTab, becomes_true, css }
-import ./helpers { hold, move_to, open_page, setting_of }
+import ./helpers { open_page, setting_of, settings, skip }
+import ./pointing { Board }
 
 with test_tabs
+
+// These tests shift the page under a held handle, so they go by places in the window, where others
+// go by spots on a board.
+fn middle_of(tab: BrowserTab, handle: Str) -> (F64, F64) {
+  box = tab.bounding_box(handle)
+  (box.x + box.width / 2.0, box.y + box.height / 2.0)
+}
+
+fn point_in_window(tab: BrowserTab, x: F64, y: F64) {
+  page = tab.bounding_box(css("html"))
+  tab.point_at(css("html"), x - page.x, y - page.y)
+}
 
 test "a held handle doesn't jump when the window is narrowed" {
   set_time_limit(120s)
@@ -9,9 +22,11 @@ test "a held handle doesn't jump when the window is narrowed" {
   for (handle, before) in [("Height at trestle 7", 24), ("Waist", 60)] {
     tab.resize(1366, 768)
     if handle == "Waist" { tab.click("Your own") }
-    (x, y) = hold(tab, handle)
+    tab.hover(handle)
+    tab.pointer_down()
+    (x, y) = middle_of(tab, handle)
     tab.resize(1200, 768)
-    move_to(tab, x, y + 1.0)
+    point_in_window(tab, x, y + 1.0)
     tab.pointer_up()
     after = setting_of(tab, handle)
     expect before - 1 <= after <= before
@@ -20,13 +35,11 @@ test "a held handle doesn't jump when the window is narrowed" {
   }
 }
 
-// A board is `across` units wide, and a setting grows by these centimeters for each unit that its
-// handle goes right or down.
-table Handle | label: Str            | board: Str             | across: F64 | right: F64 | down: F64 {
-  gap        | "Gap at trestle 4"    | ".bench-gap .board"    | 450.0       | 0.0        | -1.0 / 0.3
-  height     | "Height at trestle 7" | ".bench-height .board" | 450.0       | 0.0        | -1.0 / 1.5
-  width      | "Width"               | ".lathe .board"        | 290.0       | 2.0        | 0.0
-  waist      | "Waist"               | ".lathe .board"        | 290.0       | 0.0        | -1.0
+table Handle | label: Str            | board: Board {
+  gap        | "Gap at trestle 4"    | :gap
+  height     | "Height at trestle 7" | :height
+  width      | "Width"               | :lathe
+  waist      | "Waist"               | :lathe
 }
 
 type Upset = verdict | scroll | resize
@@ -41,8 +54,10 @@ fn drag_through(tab: BrowserTab, handle: Handle, upset: Upset) {
   tab.resize(windows[window].0, windows[window].1)
   if upset == :verdict { tab.click("Skip to the end") }
   before = setting_of(tab, handle.label)
-  (x, y) = hold(tab, handle.label)
-  scale = tab.bounding_box(css(handle.board)).width / handle.across
+  tab.hover(handle.label)
+  tab.pointer_down()
+  (x, y) = middle_of(tab, handle.label)
+  scale = handle.board.scale(tab)
   var exact = F64(before)
   for turn in 0..2 {
     if turn == 1 and upset == :scroll { tab.scroll_by(css("html"), 0.0, 5.0 * a_few_pixels()) }
@@ -52,10 +67,10 @@ fn drag_through(tab: BrowserTab, handle: Handle, upset: Upset) {
       tab.resize(width, height)
 
       // A test's pointer can't leave the window.
-      move_to(tab, min(x + right, F64(width - 1)), min(y + down, F64(height - 1)))
+      point_in_window(tab, min(x + right, F64(width - 1)), min(y + down, F64(height - 1)))
     } else {
-      move_to(tab, x + right, y + down)
-      exact = F64(before) + (right * handle.right + down * handle.down) / scale
+      point_in_window(tab, x + right, y + down)
+      exact = F64(before) + (if handle == :width { 2.0 * right / scale.0 } else { down / scale.1 })
     }
 
     is_true = F64(setting_of(tab, handle.label)).is_near(exact, 0.51)
@@ -78,6 +93,20 @@ test "a setting goes just as far as the pointer, until the window's size changes
       for _ in 0..2 { drag_through(tab, handle, upset) }
     }
   }
+}
+
+test "on a phone, a drag that clears the verdict isn't thrown off as the page closes up" {
+  tab = open_page()
+  tab.resize(390, 1100)
+  skip(tab)
+  tab.type("Time in the run", "300")
+  (x, y) = middle_of(tab, "Height at trestle 8")
+  tab.finger_down(css(".app"), x, y)
+  for cm in [1.0, 2.0] {
+    tab.finger_move(css(".app"), x, y + cm * Board.height.scale(tab).1)
+  }
+
+  expect settings(tab, "height") == "0 4 8 12 16 20 24 30" and tab.is_visible("Carry on")
 }
 
 // A browser may interrupt a touch as its screen is turned.

@@ -50,20 +50,6 @@ pub fn link_of(tab: BrowserTab) -> Text {
   code
 }
 
-// Presses the middle of a handle, and gives that place in the window.
-pub fn hold(tab: BrowserTab, handle: Str) -> (F64, F64) {
-  tab.hover(handle)
-  tab.pointer_down()
-  box = tab.bounding_box(handle)
-  (box.x + box.width / 2.0, box.y + box.height / 2.0)
-}
-
-// Moves the pointer to a place in the window, however the page has shifted or scrolled.
-pub fn move_to(tab: BrowserTab, x: F64, y: F64) {
-  page = tab.bounding_box(css("html"))
-  tab.point_at(css("html"), x - page.x, y - page.y)
-}
-
 pub fn setting_of(tab: BrowserTab, handle: Str) -> Int {
   tab.attribute(handle, "aria-valuenow")?.to_int() else panic("{handle} has no setting")
 }

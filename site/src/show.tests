@@ -1,5 +1,6 @@
 import test_tabs { BrowserTab, becomes_true, css, wait }
 import ./helpers { moment, open_page, own_on_culvert, settings, skip, text_of }
+import ./pointing { point_at }
 
 with test_tabs
 
@@ -32,24 +33,17 @@ test "a trestle is raised ahead of a paused roller, which carries on over it" {
   expect settings(tab, "height").ends_with(" 40")
 }
 
-// Moves the pointer to where the seventh trestle's far rail would be, at this gap.
-fn point_at_gap(tab: BrowserTab, cm: F64) {
-  board = css(".bench-gap .board")
-  scale = tab.bounding_box(board).width / 450.0
-  tab.point_at(board, 368.0 * scale, (94.0 - 0.3 * cm) * scale)
-}
-
-// Drags that gap from 166 to 210 while the run plays, and leaves the pointer down.
+// Drags the seventh gap from 166 to 210 while the run plays, and leaves the pointer down.
 fn spread_on_the_way() -> BrowserTab {
   tab = open_page()
   tab.click("Let it roll")
-  point_at_gap(tab, 166.0)
+  point_at(tab, :gap, (7, 166))
   tab.pointer_down()
   wait(3s)
   expect tab.is_visible("Pause") and text_of(tab, ".clock") == "3.0 s"
   before = moment(tab)
   for cm in [175.0, 210.0] {
-    point_at_gap(tab, cm)
+    point_at(tab, :gap, (7, cm))
     wait(1s)
     expect tab.is_visible("Carry on") and moment(tab) == before
   }

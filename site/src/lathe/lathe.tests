@@ -2,34 +2,14 @@ import test_tabs { BrowserTab, css, role, wait }
 import ../helpers {
   moment, open_lane, open_page, own_on_culvert, shape_of, skip, text_of, turn_a_fatter_cone,
 }
+import ../pointing { point_at, pull, slide, touch }
 
 with test_tabs
-
-const board = ".lathe .board"
 
 fn open_lathe(address: Str = "/") -> BrowserTab {
   tab = open_page(address)
   tab.click("Your own")
   tab
-}
-
-// Gives the pixels for a place that's `x` cm right of the roller's center, and `y` above it.
-fn pixels(tab: BrowserTab, x: F64, y: F64) -> (F64, F64) {
-  scale = tab.bounding_box(css(board)).width / 290.0
-  ((x + 145.0) * scale, (86.0 - y) * scale)
-}
-
-fn point_at(tab: BrowserTab, x: F64, y: F64) {
-  spot = pixels(tab, x, y)
-  tab.point_at(css(board), spot.0, spot.1)
-}
-
-// This leaves the pointer down.
-fn pull(tab: BrowserTab, from: (F64, F64), to: (F64, F64)) {
-  point_at(tab, from.0, from.1)
-  tab.pointer_down()
-  point_at(tab, (from.0 + to.0) / 2.0, (from.1 + to.1) / 2.0)
-  point_at(tab, to.0, to.1)
 }
 
 test "the lathe is only there for a roller of your own" {
@@ -42,7 +22,7 @@ test "the lathe is only there for a roller of your own" {
 
 test "the width is dragged out until the wood runs out, and that's one step to undo" {
   tab = open_lathe()
-  pull(tab, (100.0, -85.0), (143.0, -85.0))
+  pull(tab, :lathe, (100, -85), (143, -85))
   expect tab.is_visible("Past 255 cm, the roller drops through")
   tab.pointer_up()
   expect shape_of(tab) == "255 60 47 34 20 7" and tab.is_visible("Wood: 1,096 of 1,100 liters")
@@ -54,13 +34,13 @@ test "the width is dragged out until the wood runs out, and that's one step to u
 test "a radius stops at its limit, and follows the pointer again when that comes back" {
   tab = open_lathe()
   center = tab.attribute(css(".center"), "points")
-  pull(tab, (0.0, 60.0), (0.0, -20.0))
+  pull(tab, :lathe, (0, 60), (0, -20))
   expect shape_of(tab) == "200 47 47 34 20 7" and tab.attribute(css(".center"), "points") != center
   expect text_of(tab, ".stop") == "It can't be fatter further out."
-  point_at(tab, 30.0, 55.0)
+  point_at(tab, :lathe, (30, 55))
   expect shape_of(tab) == "200 55 47 34 20 7" and text_of(tab, ".stop") == ""
   tab.press("escape")
-  point_at(tab, 0.0, 70.0)
+  point_at(tab, :lathe, (0, 70))
   tab.pointer_up()
   expect shape_of(tab) == "200 60 47 34 20 7"
 }
@@ -118,9 +98,8 @@ test "on a phone, a finger finds each handle of the narrowest roller" {
   for (x, y) in [
     (0.0, 50.0), (12.5, 46.0), (25.0, 42.0), (37.5, 38.0), (50.0, 34.0), (50.0, -85.0),
   ] {
-    (from, to) = (pixels(tab, x, y), pixels(tab, x + 10.0, y + 8.0))
-    tab.finger_down(css(board), from.0, from.1)
-    tab.finger_move(css(board), to.0, to.1)
+    touch(tab, :lathe, (x, y))
+    slide(tab, :lathe, (x + 10.0, y + 8.0))
     tab.finger_up()
   }
 
@@ -129,11 +108,10 @@ test "on a phone, a finger finds each handle of the narrowest roller" {
 
 test "an interrupted touch leaves the roller as it was, and a second finger is ignored" {
   tab = open_lathe()
-  (waist, tip) = (pixels(tab, 0.0, 60.0), pixels(tab, 100.0, 7.0))
-  tab.finger_down(css(board), waist.0, waist.1, finger: 1)
-  tab.finger_down(css(board), tip.0, tip.1, finger: 2)
-  tab.finger_move(css(board), tip.0, tip.1 - 10.0, finger: 2)
-  tab.finger_move(css(board), waist.0, pixels(tab, 0.0, 70.0).1, finger: 1)
+  touch(tab, :lathe, (0, 60), finger: 1)
+  touch(tab, :lathe, (100, 7), finger: 2)
+  slide(tab, :lathe, (100, 15), finger: 2)
+  slide(tab, :lathe, (0, 70), finger: 1)
   expect shape_of(tab) == "200 70 47 34 20 7"
   tab.cancel_touch()
   expect shape_of(tab) == "200 60 47 34 20 7"
@@ -276,12 +254,12 @@ test "it stays away until Your own is pressed, or the page is reloaded" {
 
 test "a handle that's held as it's put away is let go where it is" {
   tab = open_lathe()
-  pull(tab, (0.0, 60.0), (0.0, 70.0))
+  pull(tab, :lathe, (0, 60), (0, 70))
   tab.press_in("Put away", "enter")
   tab.pointer_up()
   expect (tab.stored(:local, "uphill-notebook") else "").contains("[70,47,34,20,7]")
   tab.click(role(:button, "Your own"))
-  pull(tab, (0.0, 70.0), (0.0, 65.0))
+  pull(tab, :lathe, (0, 70), (0, 65))
   tab.pointer_up()
   expect shape_of(tab) == "200 65 47 34 20 7"
   tab.click("Undo")
