@@ -1,9 +1,6 @@
 // Steps that several files' page tests share.
 import test_tabs { BrowserTab, css, open_tab, wait }
 
-pub const own_on_culvert =
-  "/?rails=culvert.own_230_72_48_30_16_6.0_10.4_50.10_100.18_160.26_230.28_190.30_190.32_190"
-
 // Four frames a second keeps a long run quick to test.
 pub fn open_page(address: Str = "/") -> BrowserTab {
   tab = open_tab(address)
@@ -11,6 +8,9 @@ pub fn open_page(address: Str = "/") -> BrowserTab {
   wait(500ms)
   tab
 }
+
+// The address of a link with this code.
+pub fn link_to(code: Str) -> Text { "/?rails={code}" }
 
 pub fn text_of(tab: BrowserTab, selector: Str) -> Text { tab.texts(css(selector)).join(" | ") }
 

@@ -1,7 +1,8 @@
 import test_tabs { BrowserTab, css, open_tab }
 import ./helpers {
-  link_of, open_lane, open_page, settings, shape_of, skip, text_of, turn_a_fatter_cone,
+  link_of, link_to, open_lane, open_page, settings, shape_of, skip, text_of, turn_a_fatter_cone,
 }
+import ./rules/samples { culvert_with, own_on_culvert }
 
 with test_tabs
 
@@ -129,10 +130,8 @@ test "a damaged link says so" {
     and text_of(tab, ".goals h2") == "Orchard Lane"
 }
 
-const culvert = "culvert.own_230_72_48_30_16_6.0_10.4_50.10_100.18_160.26_230.28_190.30_190.32_190"
-
 test "a link's own roller runs, wins, and is passed on as it came" {
-  tab = open_page("/?rails={culvert}")
+  tab = open_page(link_to(own_on_culvert))
   tab.click("Gap at trestle 5")
   expect text_of(tab, "figcaption").starts_with("At trestle 5, it rolls on")
   skip(tab)
@@ -140,14 +139,14 @@ test "a link's own roller runs, wins, and is passed on as it came" {
   // The first is at 2.81 s, and times are shown rounded up.
   expect text_of(tab, ".posts .number") == "2.9 s | 5.4 s | 9.5 s"
   expect text_of(tab, ".verdict p") == "The rails went up 32.0 cm. The center went down 22.9 cm."
-  expect text_of(tab, ".rosettes .won b") == "Uphill | Brisk" and link_of(tab) == culvert
+  expect text_of(tab, ".rosettes .won b") == "Uphill | Brisk" and link_of(tab) == own_on_culvert
 }
 
 test "a link whose roller breaks a limit changes nothing" {
   tab = open_page()
   tab.click("Your own")
   before = tab.stored(:local, "uphill-notebook")
-  tab.visit("/?rails={culvert.replace("own_230", "own_240")}")
+  tab.visit(link_to(culvert_with("own_240_72_48_30_16_6")))
   expect tab.is_visible("That link's rails couldn't be read.")
   expect link_of(tab).starts_with("orchard.own_200_60_47_34_20_7.")
   expect tab.stored(:local, "uphill-notebook") == before
@@ -174,12 +173,12 @@ test "a roller that you turned is set aside for a link's, even on rails that are
   tab.click("Your own")
   turn_a_fatter_cone(tab)
   tab.click("Double cone")
-  tab.visit("/?rails={culvert}")
+  tab.visit(link_to(own_on_culvert))
   tab.press_in("Height at trestle 3", "up")
   tab.reload()
   expect shape_of(tab) == "230 72 48 30 16 6"
   tab.click(swap_button)
-  expect link_of(tab) == culvert.replace("own_230_72_48_30_16_6", "cone")
+  expect link_of(tab) == culvert_with("cone")
   tab.click("Your own")
   expect shape_of(tab) == "200 62 48 34 20 6"
 }
@@ -196,8 +195,8 @@ test "no links, stock rollers or work on another lane cost you a roller that you
   for _ in 0..60 {
     step = Detour.all[Random.below(Detour.all.size)]
     match step {
-      :own_link => tab.visit("/?rails={culvert}")
-      :stock_link => tab.visit("/?rails={culvert.replace("own_230_72_48_30_16_6", "top")}")
+      :own_link => tab.visit(link_to(own_on_culvert))
+      :stock_link => tab.visit(link_to(culvert_with("top")))
       :choose_stock => tab.click("Lemon")
       :choose_own => tab.click("Your own")
       :raise => tab.press_in("Height at trestle 3", "up")
@@ -223,7 +222,7 @@ const raised_orchard = "orchard.cone.0_10.4_36.8_62.12_88.16_114.20_140.24_166.2
 fn compare_with_a_link(buttons: [Str]) -> BrowserTab {
   tab = open_page()
   tab.press_in("Height at trestle 8", "up")
-  tab.visit("/?rails={top_on_orchard}")
+  tab.visit(link_to(top_on_orchard))
   for button in buttons { tab.click(button) }
   tab
 }

@@ -1,6 +1,7 @@
 import test_tabs { BrowserTab, becomes_true, css, wait }
-import ./helpers { moment, open_page, own_on_culvert, settings, skip, text_of }
+import ./helpers { link_to, moment, open_page, settings, skip, text_of }
 import ./pointing { point_at }
+import ./rules/samples { own_on_culvert }
 
 with test_tabs
 
@@ -86,7 +87,7 @@ test "so does abandoning it" {
 
 test "after sliding back from the end, a change clears the verdict, and its rosette has to wait" {
   set_time_limit(120s)
-  tab = open_page(own_on_culvert)
+  tab = open_page(link_to(own_on_culvert))
   skip(tab)
   tab.type("Time in the run", "335")
   before = moment(tab)
@@ -144,7 +145,7 @@ test "the showing from the side can be adjusted too, and Undo pauses it again" {
 }
 
 test "a handle that can't move doesn't pause the run" {
-  tab = open_page(own_on_culvert)
+  tab = open_page(link_to(own_on_culvert))
   tab.click("Let it roll")
   wait(1s)
   for handle in ["Height at trestle 1", "Gap at trestle 5"] { tab.press_in(handle, "up") }
@@ -175,7 +176,7 @@ test "choosing or turning a roller puts it back at the foot" {
   pause_early(tab)
   tab.click("Lemon")
   expect is_at_the_foot(tab)
-  tab.visit(own_on_culvert)
+  tab.visit(link_to(own_on_culvert))
   pause_early(tab)
   tab.press_in("Waist", "down")
   expect is_at_the_foot(tab) and not tab.is_visible(too_late)

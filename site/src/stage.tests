@@ -1,5 +1,6 @@
 import test_tabs { BrowserTab, TestColor, css, wait }
-import ./helpers { open_lane, open_page, skip, text_of }
+import ./helpers { link_to, open_lane, open_page, skip, text_of }
+import ./rules/samples { culvert_with }
 import ./scene/brush { scatter }
 
 with test_tabs
@@ -165,10 +166,7 @@ test "after a drop, the spray rises and then settles" {
 }
 
 test "so it does when a roller of your own drops" {
-  expect_water_to_settle(
-    "/?rails=culvert.own_229_72_48_30_16_6.0_10.4_50.10_100.18_160.26_230.28_190.30_190.32_190",
-    3.99,
-  )
+  expect_water_to_settle(link_to(culvert_with("own_229_72_48_30_16_6")), 3.99)
 }
 
 test "a roller that's lying in the brook reads as still, though it was moving as it fell" {

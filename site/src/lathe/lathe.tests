@@ -1,8 +1,9 @@
 import test_tabs { BrowserTab, css, role, wait }
 import ../helpers {
-  moment, open_lane, open_page, own_on_culvert, shape_of, skip, text_of, turn_a_fatter_cone,
+  link_to, moment, open_lane, open_page, shape_of, skip, text_of, turn_a_fatter_cone,
 }
 import ../pointing { point_at, pull, slide, touch }
+import ../rules/samples { own_on_culvert }
 
 with test_tabs
 
@@ -212,7 +213,7 @@ test "Put away gives the picture its full width, and leaves the run where it was
   tab = open_page()
   tab.resize(1366, 768)
   full = tab.bounding_box(css("canvas")).width
-  tab.visit(own_on_culvert)
+  tab.visit(link_to(own_on_culvert))
   tab.type("Time in the run", "335")
   (before, stored) = (moment(tab), tab.stored(:local, "uphill-notebook"))
   expect text_of(tab, ".clock") == "3.5 s" and tab.bounding_box(css("canvas")).width < 0.6 * full

@@ -1,4 +1,4 @@
-import ./helpers { Wish }
+import ./samples { Wish, culvert_with, own_on_culvert }
 
 test "a link gives back the lane, the rails and the roller in use" (lane: Lane, layout: Layout) {
   carried = Layout { ..layout, shelved: none }
@@ -16,17 +16,15 @@ test "a damaged link is refused" {
   }
 }
 
-const culvert = "culvert.own_230_72_48_30_16_6.0_10.4_50.10_100.18_160.26_230.28_190.30_190.32_190"
-
 test "a link carries a roller of your own" (lane: Lane, wish: Wish) {
   layout = Layout { ..lane.plan().start, roller: :own(wish.shape()) }
   expect read(write(lane, layout)) == some((lane, layout))
 }
 
 test "its width comes first, and then its radii from the waist out" {
-  (lane, layout) = read(culvert) else panic("the link can't be read")
+  (lane, layout) = read(own_on_culvert) else panic("the link can't be read")
   expect layout.roller == :own(Shape { width: 230, radii: [72, 48, 30, 16, 6] })
-  expect write(lane, layout) == culvert
+  expect write(lane, layout) == own_on_culvert
 }
 
 test "a link is refused whole if its roller breaks a limit, or is damaged" {
@@ -36,6 +34,6 @@ test "a link is refused whole if its roller breaks a limit, or is damaged" {
     "own_261_30_6_6_6_6", "own_100_76_6_6_6_6", "own_200_60_47_34_20_7_7", "own_200_60_47_x_20_7",
     "own_200_60_9223372036854775807_34_20_7", "cone_200_60_47_34_20_7",
   ] {
-    expect (roller, read(culvert.replace("own_230_72_48_30_16_6", roller))) == (roller, none)
+    expect (roller, read(culvert_with(roller))) == (roller, none)
   }
 }

@@ -1,5 +1,6 @@
 import ./pose { pose_at }
 import ./rails { Rails }
+import ./samples { downhill, out_and_back }
 
 // Each mood that he passes through in a run.
 fn moods(run: Run) -> List<Mood> {
@@ -19,9 +20,8 @@ test "he grows more baffled as the roller climbs" {
 
 test "he isn't fooled by a roller that sticks, goes downhill, comes back or drops" {
   expect moods(Run(Rails([0; 8], [100; 8]), :log)) == [:smug]
-  expect moods(Run(Rails([0, -4, -8, -12, -16, -20, -24, -28], [100; 8]), :log))
-    == [:waiting, :unimpressed]
-  expect moods(Run(Rails([0, -10, -10, 5, 5, 5, 5, 5], [100; 8]), :log)).last() == :relieved
+  expect moods(Run(downhill, :log)) == [:waiting, :unimpressed]
+  expect moods(Run(out_and_back, :log)).last() == :relieved
   expect moods(Run(Rails([0; 8], [10, 280, 10, 10, 10, 10, 10, 10]), :cone))
     == [:waiting, :splashed]
 }

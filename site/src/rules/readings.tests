@@ -1,13 +1,14 @@
 import ./pose { pose_at }
 import ./rails { Rails }
 import ./roller { Roller }
+import ./samples { AnyRails, downhill }
 
 expect rise_text(123_400) == "up 12.3 cm"
   and rise_text(-600) == "down 0.1 cm"
   and rise_text(-400) == "level"
 
 test "a log that has made 10 of its 28 cm has two thirds of its motion in travel" {
-  run = Run(Rails([0, -4, -8, -12, -16, -20, -24, -28], [100; 8]), :log)
+  run = Run(downhill, :log)
   now = run.instants[250]
   parts = budget(run, now)
   expect parts.height.is_near(18.0 / 28.0, 0.002) and parts.lost.is_near(0.57 / 28.0, 0.002)
@@ -20,16 +21,12 @@ test "a roller that never moves keeps all of its height" {
   expect budget(run, run.first()) == Budget { height: 1.0, travel: 0.0, spin: 0.0, lost: 0.0 }
 }
 
-// Some of these runs start high, since few random rails would get the roller going.
 test "at the end of any run it reads as still, and one that dropped has lost all that it had" (
-  rails: Rails,
+  tried: AnyRails,
   roller: Roller,
-  is_launched: Bool,
 ) {
   set_time_limit(120s)
-  var tried = rails
-  if is_launched { (tried.trestles[0].height, tried.trestles[0].gap) = (80, 10) }
-  run = Run(tried, roller)
+  run = Run(tried.rails(), roller)
   now = pose_at(run, run.seconds()).now
   expect speed_text(now) == "0 cm/s" and spin_text(run, now) == "0 rpm"
   if run.ending() == :dropped {

@@ -1,4 +1,4 @@
-import ./helpers { Wish }
+import ./samples { Wish }
 
 test "each profile runs from its waist to its tip" (roller: Roller) {
   expect roller.radius_at(0) == roller.waist() * 10_000

@@ -1,13 +1,9 @@
-import ./helpers { Wish }
 import ./instant { gravity }
 import ./motion { water_level }
 import ./rails { Height }
+import ./samples { AnyRails, Wish, downhill, out_and_back, short_hole, uphill }
 import ./shape { Shape }
 import ./units { meters }
-
-fn uphill() -> Rails {
-  Rails([0, 4, 8, 12, 16, 20, 24, 28], [10, 35, 60, 85, 110, 135, 160, 185])
-}
 
 // The energy as a physicist would measure it from what's shown, in meters of height.
 fn measured_energy(run: Run, now: Instant) -> F64 {
@@ -16,7 +12,7 @@ fn measured_energy(run: Run, now: Instant) -> F64 {
 }
 
 test "a double cone climbs spreading rails while its center sinks all the way" {
-  run = Run(uphill(), :cone)
+  run = Run(uphill, :cone)
   expect run.ending() == :arrived and run.furthest().mark == 700
   for i in 1..=700 { expect run.instants[i].height < run.instants[i - 1].height }
 
@@ -25,7 +21,7 @@ test "a double cone climbs spreading rails while its center sinks all the way" {
   expect (run.last().height - 389_750).abs() < 200
 }
 
-test "a log stays where it is on the same rails" { expect Run(uphill(), :log).ending() == :stuck }
+test "a log stays where it is on the same rails" { expect Run(uphill, :log).ending() == :stuck }
 
 test "a cone stays where it is on rails that climb and don't spread" {
   expect Run(Rails([0, 4, 8, 12, 16, 20, 24, 28], [10; 8]), :cone).ending() == :stuck
@@ -41,7 +37,7 @@ test "the gentlest slope that can be set starts a log, and it coasts a long way 
 test "a log rolls down a slope as the textbook says" {
   // It gains 2/3 g sin θ each second, which is 0.2614 m/s at 1 in 25. Rolling resistance takes 3.3%
   // of that, and the air takes 4.9% after 2.5 m.
-  run = Run(Rails([0, -4, -8, -12, -16, -20, -24, -28], [100; 8]), :log)
+  run = Run(downhill, :log)
   (from, to) = (run.instants[245], run.instants[255])
   gain = (to.speed() - from.speed()) / (to.seconds - from.seconds)
   expect gain.is_near(0.2614 * 0.967 * 0.951, 0.001)
@@ -50,7 +46,7 @@ test "a log rolls down a slope as the textbook says" {
 }
 
 test "wide rails trade travel for spin" {
-  run = Run(uphill(), :cone)
+  run = Run(uphill, :cone)
   (narrow, wide) = (run.instants[400], run.instants[700])
   expect wide.motion > narrow.motion and wide.speed() < narrow.speed()
   expect wide.spin(run.course.gyration) > 1.5 * narrow.spin(run.course.gyration)
@@ -65,20 +61,20 @@ test "a sharp dip knocks out the motion that the textbook says" {
 }
 
 test "a roller that can't top a rise comes back once, and is chocked" {
-  run = Run(Rails([0, -10, -10, 5, 5, 5, 5, 5], [100; 8]), :log)
+  run = Run(out_and_back, :log)
   expect run.ending() == :fell_short and 250 < run.furthest().mark < 267
   expect run.last().motion == 0 and 0 < run.last().mark < 30
 }
 
 test "a roller that comes back unwinds, and is at the same angle at each place as on its way out" {
-  run = Run(Rails([0, -10, -10, 5, 5, 5, 5, 5], [100; 8]), :log)
+  run = Run(out_and_back, :log)
   homeward = run.instants.filter(now => now.leg != :outward)
   expect homeward.size > 200 and run.instants[250].angle > 8.0
   for now in homeward { expect now.angle.is_near(run.instants[now.mark].angle, 1e-9) }
 }
 
 test "a roller that drops through loses its travel, and spins on as it was until the brook" {
-  run = Run(Rails([0, -10, -20, -30, -30, -30, -30, -30], [10, 10, 10, 10, 181, 10, 10, 10]), :log)
+  run = Run(short_hole, :log)
   (held, dropped) = (run.instants[399], run.instants[400])
   expect held.speed() > 1.5 and dropped.speed() == 0.0
 
@@ -92,7 +88,7 @@ test "a roller that drops through loses its travel, and spins on as it was until
 }
 
 test "it drops into the brook through a hole that's one centimeter long" {
-  run = Run(Rails([0, -10, -20, -30, -30, -30, -30, -30], [10, 10, 10, 10, 181, 10, 10, 10]), :log)
+  run = Run(short_hole, :log)
   expect run.ending() == :dropped and run.last().mark == 400 and run.furthest().mark == 399
 
   // Its center falls from 0 to -90 cm, which takes 0.428 s.
@@ -115,36 +111,27 @@ test "it drops at once if the first trestle is too wide" {
   expect run.ending() == :dropped and run.last().mark == 0
 }
 
-// Some of the runs start high, since few random rails would get the roller going.
 test "any run rolls without slipping, in time, and never gains energy" (
-  rails: Rails,
+  tried: AnyRails,
   roller: Roller,
-  is_launched: Bool,
 ) {
   set_time_limit(120s)
-  expect_a_fair_run(rails, roller, is_launched)
+  expect_a_fair_run(tried.rails(), roller)
 }
 
-test "so does any run of a roller of your own" (rails: Rails, wish: Wish, is_launched: Bool) {
+test "so does any run of a roller of your own" (tried: AnyRails, wish: Wish) {
   set_time_limit(120s)
-  expect_a_fair_run(rails, :own(wish.shape()), is_launched)
+  expect_a_fair_run(tried.rails(), :own(wish.shape()))
 }
 
 test "a log of your own runs just as the stock one does" {
-  rails = Rails([0, -10, -10, 5, 5, 5, 5, 5], [100; 8])
-  own = Run(rails, :own(Shape { width: 180, radii: [30; 5] }))
-  expect own.instants.size == Run(rails, :log).instants.size
-  expect own.seconds().is_near(Run(rails, :log).seconds(), 1e-6)
+  own = Run(out_and_back, :own(Shape { width: 180, radii: [30; 5] }))
+  stock = Run(out_and_back, :log)
+  expect own.instants.size == stock.instants.size and own.seconds().is_near(stock.seconds(), 1e-6)
 }
 
-fn expect_a_fair_run(rails: Rails, roller: Roller, is_launched: Bool) {
-  var tried = rails
-  if is_launched {
-    tried.trestles[0].height = 80
-    tried.trestles[0].gap = 10
-  }
-
-  run = Run(tried, roller)
+fn expect_a_fair_run(rails: Rails, roller: Roller) {
+  run = Run(rails, roller)
   for i in 1..run.instants.size {
     (before, now) = (run.instants[i - 1], run.instants[i])
     expect now.seconds > before.seconds and now.seconds.is_finite()

@@ -1,4 +1,4 @@
-import ./helpers { Wish }
+import ./samples { Wish }
 import ./shape { Shape }
 
 fn seated(rails: Rails, roller: Roller, mark: Mark) -> Seat {

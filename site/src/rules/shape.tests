@@ -1,5 +1,5 @@
 import math { pi }
-import ./helpers { Wish }
+import ./samples { Wish }
 
 const cone = Shape { width: 200, radii: [60, 47, 34, 20, 7] }
 

@@ -148,13 +148,13 @@ test "the gateway, the culvert and the barn door are the only gaps that are fixe
   }
 }
 
-fn own_on_culvert(width: Int) -> Trial {
+fn on_culvert(width: Int) -> Trial {
   roller = Roller.own(Shape { width, radii: [72, 48, 30, 16, 6] })
   Trial(Lane.culvert.plan(), Layout { ..Lane.culvert.plan().start, roller })
 }
 
 test "a roller of your own crosses a gap of just its width, and wins on the same terms" {
-  trial = own_on_culvert(230)
+  trial = on_culvert(230)
   expect earned(trial) == [:uphill, :brisk]
   for post, seconds in [2.8, 5.4, 9.5] {
     expect (trial.seconds_at(post) else 0.0).is_near(seconds, 0.2)
@@ -162,7 +162,7 @@ test "a roller of your own crosses a gap of just its width, and wins on the same
 }
 
 test "a centimeter narrower, it drops through" {
-  trial = own_on_culvert(229)
+  trial = on_culvert(229)
   expect trial.scores.size == 1 and earned(trial) == []
   expect trial.run.ending() == :dropped and trial.run.last().mark == 399
 }

@@ -1,4 +1,4 @@
-import ../rules/helpers { Wish }
+import ../rules/samples { Wish }
 
 test "a roller of your own is painted with a ring at each of its radii" (wish: Wish) {
   shape = wish.shape()
