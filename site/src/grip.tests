@@ -1,5 +1,5 @@
 import test_tabs { BrowserTab, becomes_true, css }
-import ./helpers { open_page, setting_of, settings, skip }
+import ./helpers { open_page, save_text, setting_of, settings, skip }
 import ./pointing { Board }
 
 with test_tabs
@@ -119,9 +119,9 @@ test "a drag that a turned tablet has ended is saved, and isn't then abandoned" 
     before = setting_of(tab, handle)
     tab.finger_down(handle, 10.0, 19.0)
     tab.finger_move(handle, 10.0, 9.0)
-    (reached, stored) = (setting_of(tab, handle), tab.stored(:local, "uphill-notebook"))
+    (reached, stored) = (setting_of(tab, handle), save_text(tab))
     tab.resize(768, 1024)
-    expect becomes_true(1s, () => tab.stored(:local, "uphill-notebook") != stored)
+    expect becomes_true(1s, () => save_text(tab) != stored)
     tab.cancel_touch()
     tab.reload()
     expect before < reached == setting_of(tab, handle)

@@ -1,5 +1,10 @@
 // Steps that several files' page tests share.
+import json
 import test_tabs { BrowserTab, css, open_tab, wait }
+import ./rules/notebook { Notebook }
+
+// Players' saves are under this name, so the tests don't take it from the code.
+const save_name = "uphill-notebook"
 
 // Four frames a second keeps a long run quick to test.
 pub fn open_page(address: Str = "/") -> BrowserTab {
@@ -52,4 +57,14 @@ pub fn link_of(tab: BrowserTab) -> Text {
 
 pub fn setting_of(tab: BrowserTab, handle: Str) -> Int {
   tab.attribute(handle, "aria-valuenow")?.to_int() else panic("{handle} has no setting")
+}
+
+// Compare this before and after a step, to see whether the step saved anything.
+pub fn save_text(tab: BrowserTab) -> Text? { tab.stored(:local, save_name) }
+
+pub fn read_save(tab: BrowserTab) -> Notebook { json.decode<Notebook>(save_text(tab) else `{}`) }
+
+pub fn reload_with_save(tab: BrowserTab, text: Str) {
+  tab.store(:local, save_name, text)
+  tab.reload()
 }

@@ -1,5 +1,7 @@
 import test_tabs { css, wait }
-import ./helpers { link_of, open_lane, open_page, settings, shape_of, skip, text_of }
+import ./helpers {
+  link_of, open_lane, open_page, reload_with_save, settings, shape_of, skip, text_of,
+}
 
 with test_tabs
 
@@ -150,8 +152,7 @@ test "whatever two tabs do on one lane, each shows the rails that the other left
 
 test "the page still opens if what was saved is damaged" {
   tab = open_page()
-  tab.store(:local, "uphill-notebook", `{"open":"nowhere"`)
-  tab.reload()
+  reload_with_save(tab, `{"open":"nowhere"`)
   expect text_of(tab, ".goals h2") == "Orchard Lane"
 }
 
@@ -175,8 +176,7 @@ const old_save = `{"open":"orchard","entries":[["orchard",{"layout":{"rails":{"t
 
 test "a save from before the lathe opens with its rails, those set aside and its rosettes" {
   tab = open_page()
-  tab.store(:local, "uphill-notebook", old_save)
-  tab.reload()
+  reload_with_save(tab, old_save)
   expect link_of(tab) == "orchard.spindle.0_10.-5_21.12_30.18_40.24_50.30_60.36_70.42_80"
   tab.click("Swap with the rails that are set aside")
   expect link_of(tab) == "orchard.lemon.0_10.4_37.8_62.12_88.16_114.20_140.24_166.28_192"
@@ -194,8 +194,7 @@ test "a save whose roller breaks a limit is damaged, whether that's in use or no
       (`210,"radii":[60,9223372036854775807,34,20,7]`, "own_200_60_47_34_20_7"),
     ] {
       roller = field.replace("SHAPE", `{"width":` + sizes + "}")
-      tab.store(:local, "uphill-notebook", old_save.replace(`"roller":"spindle"`, roller))
-      tab.reload()
+      reload_with_save(tab, old_save.replace(`"roller":"spindle"`, roller))
       tab.click("Your own")
       expect (roller, link_of(tab).starts_with("orchard.{expected}.")) == (roller, true)
     }

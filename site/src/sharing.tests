@@ -1,8 +1,11 @@
 import test_tabs { BrowserTab, css, open_tab }
 import ./helpers {
-  link_of, link_to, open_lane, open_page, settings, shape_of, skip, text_of, turn_a_fatter_cone,
+  link_of, link_to, open_lane, open_page, read_save, save_text, settings, shape_of, skip, text_of,
+  turn_a_fatter_cone,
 }
+import ./rules/lanes { Lane, Layout }
 import ./rules/samples { culvert_with, own_on_culvert }
+import ./rules/shape { Shape }
 
 with test_tabs
 
@@ -48,11 +51,15 @@ fn visit_with_own_rails() -> BrowserTab {
   tab
 }
 
-// Whether rails with these gaps are anywhere in what's saved.
+// The lane's saved layout, and all that are set aside there.
+fn saved_layouts(tab: BrowserTab, lane: Lane) -> List<Layout> {
+  book = read_save(tab)
+  [book.layout(lane)] + book.others(lane)
+}
+
+// Whether the second lane has rails with these gaps saved, in use or set aside.
 fn is_saved(tab: BrowserTab, gaps: Str) -> Bool {
-  text = tab.stored(:local, "uphill-notebook") else ""
-  saved = text.split_text(`"gap":`).list()[1..].map(rest => rest.cut('}').0).join(" ")
-  " {saved} ".contains(" {gaps} ")
+  saved_layouts(tab, :tramway).any(it => it.rails.trestles.map(at => "{at.gap}").join(" ") == gaps)
 }
 
 test "nor does trying another roller on the link's rails" {
@@ -145,11 +152,11 @@ test "a link's own roller runs, wins, and is passed on as it came" {
 test "a link whose roller breaks a limit changes nothing" {
   tab = open_page()
   tab.click("Your own")
-  before = tab.stored(:local, "uphill-notebook")
+  before = save_text(tab)
   tab.visit(link_to(culvert_with("own_240_72_48_30_16_6")))
   expect tab.is_visible("That link's rails couldn't be read.")
   expect link_of(tab).starts_with("orchard.own_200_60_47_34_20_7.")
-  expect tab.stored(:local, "uphill-notebook") == before
+  expect save_text(tab) == before
 }
 
 test "a link with a stock roller leaves your own at hand, and sets it aside with your rails too" {
@@ -192,6 +199,7 @@ test "no links, stock rollers or work on another lane cost you a roller that you
   open_lane(tab, 4)
   tab.click("Your own")
   turn_a_fatter_cone(tab)
+  turned = Shape { width: 200, radii: [62, 48, 34, 20, 6] }
   for _ in 0..60 {
     step = Detour.all[Random.below(Detour.all.size)]
     match step {
@@ -210,8 +218,7 @@ test "no links, stock rollers or work on another lane cost you a roller that you
       :reload => tab.reload()
     }
 
-    saved = tab.stored(:local, "uphill-notebook") else ""
-    expect (step, saved.contains(`{"width":200,"radii":[62,48,34,20,6]}`)) == (step, true)
+    expect (step, saved_layouts(tab, :culvert).any(it => it.own() == turned)) == (step, true)
   }
 }
 

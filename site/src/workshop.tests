@@ -1,7 +1,5 @@
-import json
 import test_tabs { BrowserTab, wait }
-import ./helpers { open_page, setting_of, text_of }
-import ./rules/notebook { Notebook }
+import ./helpers { open_page, read_save, setting_of, text_of }
 
 with test_tabs
 
@@ -104,7 +102,7 @@ fn expect_to_match(tab: BrowserTab, model: Model, is_set_aside: Bool) {
   is_lemon = text_of(tab, ".rollers h3").starts_with("Lemon")
   expect Setup { height: setting_of(tab, handle), is_lemon } == model.shown()
 
-  book = json.decode<Notebook>(tab.stored(:local, "uphill-notebook") else `{}`)
+  book = read_save(tab)
   expect setup_of(book.layout(:orchard)) == model.saved
   expect in_order(book.others(:orchard).map(setup_of))
     == in_order(model.aside.filter(spare => spare != model.saved))

@@ -1,6 +1,7 @@
 import test_tabs { BrowserTab, css, role, wait }
 import ../helpers {
-  link_to, moment, open_lane, open_page, shape_of, skip, text_of, turn_a_fatter_cone,
+  link_to, moment, open_lane, open_page, read_save, save_text, shape_of, skip, text_of,
+  turn_a_fatter_cone,
 }
 import ../pointing { point_at, pull, slide, touch }
 import ../rules/samples { own_on_culvert }
@@ -215,7 +216,7 @@ test "Put away gives the picture its full width, and leaves the run where it was
   full = tab.bounding_box(css("canvas")).width
   tab.visit(link_to(own_on_culvert))
   tab.type("Time in the run", "335")
-  (before, stored) = (moment(tab), tab.stored(:local, "uphill-notebook"))
+  (before, stored) = (moment(tab), save_text(tab))
   expect text_of(tab, ".clock") == "3.5 s" and tab.bounding_box(css("canvas")).width < 0.6 * full
 
   tab.click("Put away")
@@ -226,7 +227,7 @@ test "Put away gives the picture its full width, and leaves the run where it was
   expect tab.is_visible("Carry on") and moment(tab) == before
 
   // It isn't work on the link's rails, so they still aren't saved.
-  expect tab.stored(:local, "uphill-notebook") == stored
+  expect save_text(tab) == stored
 }
 
 test "neither putting it away nor bringing it back pauses a run, or is a step to undo" {
@@ -258,7 +259,7 @@ test "a handle that's held as it's put away is let go where it is" {
   pull(tab, :lathe, (0, 60), (0, 70))
   tab.press_in("Put away", "enter")
   tab.pointer_up()
-  expect (tab.stored(:local, "uphill-notebook") else "").contains("[70,47,34,20,7]")
+  expect read_save(tab).layout(:orchard).own() == Shape { width: 200, radii: [70, 47, 34, 20, 7] }
   tab.click(role(:button, "Your own"))
   pull(tab, :lathe, (0, 70), (0, 65))
   tab.pointer_up()
