@@ -53,7 +53,7 @@ test "nothing that's pressed at random breaks the page" {
   open_page().run_random_steps(60)
 }
 
-test "nor at the lathe" {
+test "nothing that's pressed at random breaks the page while the lathe is open" {
   set_time_limit(180s)
   tab = open_page()
   tab.click("Your own")

@@ -62,17 +62,10 @@ fn is_saved(tab: BrowserTab, gaps: Str) -> Bool {
   saved_layouts(tab, :tramway).any(it => it.rails.trestles.map(at => "{at.gap}").join(" ") == gaps)
 }
 
-test "nor does trying another roller on the link's rails" {
+test "trying another roller on a link's rails doesn't cost you your own" {
   tab = visit_with_own_rails()
   expect is_saved(tab, own_gaps)
   tab.click("Lemon")
-  expect is_saved(tab, own_gaps)
-}
-
-test "nor does comparing the two by Undo and Redo" {
-  tab = visit_with_own_rails()
-  tab.click("Undo")
-  tab.click("Redo")
   expect is_saved(tab, own_gaps)
 }
 

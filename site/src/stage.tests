@@ -165,7 +165,7 @@ test "after a drop, the spray rises and then settles" {
   )
 }
 
-test "so it does when a roller of your own drops" {
+test "after a roller of your own drops, the spray rises and then settles" {
   expect_water_to_settle(link_to(culvert_with("own_229_72_48_30_16_6")), 3.99)
 }
 
@@ -184,7 +184,7 @@ test "a roller that's lying in the brook reads as still, though it was moving as
   expect (speed.replace(" cm/s", "").to_int() else panic("no speed")) > 100
 }
 
-test "so does one that drops into the brook at the foot" {
+test "a roller that drops into the brook at the foot reads as still" {
   tab = open_page(
     "/?rails=barn.own_100_60_47_34_20_7.0_110.4_140.8_168.12_192.16_212.20_228.23_240.26_250"
   )

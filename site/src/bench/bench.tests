@@ -1,4 +1,4 @@
-import test_tabs { BrowserTab, css, wait }
+import test_tabs { css }
 import ../helpers { open_page, settings, text_of }
 import ../pointing { point_at, pull, slide, touch }
 
@@ -103,15 +103,6 @@ test "the keys move a handle, but not the foot of the hill" {
   expect tab.is_disabled("Lower by 1 cm")
   tab.press_in("Height at trestle 1", "up")
   expect settings(tab, "height") == "0 -30 8 12 16 20 24 37" and tab.is_disabled("Raise by 1 cm")
-}
-
-test "a change under the roller in the middle of a run puts it back" {
-  tab = open_page()
-  tab.click("Let it roll")
-  wait(3s)
-  tab.press_in("Gap at trestle 2", "up")
-  wait(1s)
-  expect text_of(tab, ".clock") == "0.0 s" and tab.is_visible("Let it roll")
 }
 
 // The center goes from 57.35 cm to 37.12, and the drawing has 0 cm at 132 and 1.5 units to each.

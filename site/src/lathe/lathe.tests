@@ -47,7 +47,7 @@ test "a radius stops at its limit, and follows the pointer again when that comes
   expect shape_of(tab) == "200 60 47 34 20 7"
 }
 
-test "the keys turn it, and each limit is named" {
+test "the keys turn the roller, and each limit is named" {
   tab = open_lathe()
   for (handle, key, shape, said) in [
     ("Tip", "down", "200 60 47 34 20 6", ""),
@@ -230,7 +230,7 @@ test "Put away gives the picture its full width, and leaves the run where it was
   expect save_text(tab) == stored
 }
 
-test "neither putting it away nor bringing it back pauses a run, or is a step to undo" {
+test "neither putting the lathe away nor bringing it back pauses a run, or is a step to undo" {
   tab = open_lathe()
   for _ in 0..2 { tab.press_in("Waist", "up") }
   for button in ["Undo", "Let it roll", "Put away", "Your own"] { tab.click(button) }
@@ -241,7 +241,7 @@ test "neither putting it away nor bringing it back pauses a run, or is a step to
   }
 }
 
-test "it stays away until Your own is pressed, or the page is reloaded" {
+test "the lathe stays away until Your own is pressed, or the page is reloaded" {
   set_time_limit(120s)
   tab = open_lathe()
   for button in ["Put away", "Lemon", "Undo"] { tab.click(button) }
@@ -254,7 +254,7 @@ test "it stays away until Your own is pressed, or the page is reloaded" {
   expect tab.is_visible("The lathe")
 }
 
-test "a handle that's held as it's put away is let go where it is" {
+test "a handle that's held as the lathe is put away is let go where it is" {
   tab = open_lathe()
   pull(tab, :lathe, (0, 60), (0, 70))
   tab.press_in("Put away", "enter")

@@ -21,7 +21,7 @@ test "a link carries a roller of your own" (lane: Lane, wish: Wish) {
   expect read(write(lane, layout)) == some((lane, layout))
 }
 
-test "its width comes first, and then its radii from the waist out" {
+test "a link gives a turned roller's width first, and then its radii from the waist out" {
   (lane, layout) = read(own_on_culvert) else panic("the link can't be read")
   expect layout.roller == :own(Shape { width: 230, radii: [72, 48, 30, 16, 6] })
   expect write(lane, layout) == own_on_culvert

@@ -13,12 +13,12 @@ fn moods(run: Run) -> List<Mood> {
   seen
 }
 
-test "he grows more baffled as the roller climbs" {
+test "the farmer grows more baffled as the roller climbs" {
   run = Run(Rails([0, 6, 12, 18, 24, 30, 36, 42], [10, 36, 62, 88, 114, 140, 166, 192]), :cone)
   expect moods(run) == [:waiting, :puzzled, :baffled, :shaken, :astounded, :converted]
 }
 
-test "he isn't fooled by a roller that sticks, goes downhill, comes back or drops" {
+test "the farmer isn't fooled by a roller that sticks, goes downhill, comes back or drops" {
   expect moods(Run(Rails([0; 8], [100; 8]), :log)) == [:smug]
   expect moods(Run(downhill, :log)) == [:waiting, :unimpressed]
   expect moods(Run(out_and_back, :log)).last() == :relieved
@@ -26,7 +26,7 @@ test "he isn't fooled by a roller that sticks, goes downhill, comes back or drop
     == [:waiting, :splashed]
 }
 
-test "he doesn't say that it's coming back, when it has coasted to a stop on the level" {
+test "the farmer doesn't say that it's coming back, when it has coasted to a stop on the level" {
   run = Run(Rails([0, -1, -1, -1, -1, -1, -1, -1], [100; 8]), :log)
   expect run.last().mark == run.furthest().mark and moods(run) == [:waiting, :smug]
 }

@@ -9,7 +9,7 @@ test "between two instants the roller is between their places" {
   expect pose.angle.is_near(3.0049 / 0.3, 1e-4)
 }
 
-test "it waits at each end of the run" {
+test "the roller waits at each end of the run" {
   run = Run(downhill, :log)
   expect pose_at(run, 0.0).x == 0.0 and pose_at(run, 1000.0).x == 7.0
 }

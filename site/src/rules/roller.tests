@@ -41,12 +41,12 @@ test "a roller of your own runs straight between its five radii" {
     == [600_000, 600_000, 600_000, 470_000, 340_000, 292_000, 100_000, 100_000]
 }
 
-test "where two stretches meet, it's on the outer one" {
+test "where two stretches meet, a roller sits on the outer one" {
   expect [49, 50, 149, 150, 200].map(cm => stepped.is_flat_at(cm * 10_000))
     == [true, false, false, true, true]
 }
 
-test "its outline has a corner at each of its radii" (wish: Wish) {
+test "a turned roller's outline has a corner at each of its radii" (wish: Wish) {
   shape = wish.shape()
   outline = Roller.own(shape).outline()
   for i in -4..=4 {
@@ -55,7 +55,7 @@ test "its outline has a corner at each of its radii" (wish: Wish) {
   }
 }
 
-test "its radius of gyration is that of a stack of thin disks" (wish: Wish) {
+test "a turned roller's radius of gyration is that of a stack of thin disks" (wish: Wish) {
   roller = Roller.own(wish.shape())
   expect roller.gyration().is_near(roller.sum_disks(), 2e-4)
 }

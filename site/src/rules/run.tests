@@ -21,7 +21,9 @@ test "a double cone climbs spreading rails while its center sinks all the way" {
   expect (run.last().height - 389_750).abs() < 200
 }
 
-test "a log stays where it is on the same rails" { expect Run(uphill, :log).ending() == :stuck }
+test "a log stays where it is on rails that a cone climbs" {
+  expect Run(uphill, :log).ending() == :stuck
+}
 
 test "a cone stays where it is on rails that climb and don't spread" {
   expect Run(Rails([0, 4, 8, 12, 16, 20, 24, 28], [10; 8]), :cone).ending() == :stuck
@@ -87,7 +89,7 @@ test "a roller that drops through loses its travel, and spins on as it was until
   }
 }
 
-test "it drops into the brook through a hole that's one centimeter long" {
+test "a roller drops into the brook through a hole that's one centimeter long" {
   run = Run(short_hole, :log)
   expect run.ending() == :dropped and run.last().mark == 400 and run.furthest().mark == 399
 
@@ -98,7 +100,7 @@ test "it drops into the brook through a hole that's one centimeter long" {
 
 // The log is already leaning on the steep rails past the fifth trestle, which turn it back at 3.99
 // m.
-test "it doesn't drop through a hole that it hasn't the energy to reach" {
+test "a roller doesn't drop through a hole that it hasn't the energy to reach" {
   heights: [Height; 8] = [0, -10, -20, -20, -22, 80, 80, 80]
   whole = Run(Rails(heights, [10, 10, 10, 10, 180, 10, 10, 10]), :log)
   holed = Run(Rails(heights, [10, 10, 10, 10, 181, 10, 10, 10]), :log)
@@ -106,7 +108,7 @@ test "it doesn't drop through a hole that it hasn't the energy to reach" {
   expect holed.ending() == :fell_short and holed.last() == whole.last()
 }
 
-test "it drops at once if the first trestle is too wide" {
+test "a roller drops at once if the first trestle is too wide" {
   run = Run(Rails([0; 8], [201, 10, 10, 10, 10, 10, 10, 10]), :cone)
   expect run.ending() == :dropped and run.last().mark == 0
 }
@@ -119,7 +121,10 @@ test "any run rolls without slipping, in time, and never gains energy" (
   expect_a_fair_run(tried.rails(), roller)
 }
 
-test "so does any run of a roller of your own" (tried: AnyRails, wish: Wish) {
+test "a roller of your own rolls without slipping, in time, and never gains energy" (
+  tried: AnyRails,
+  wish: Wish,
+) {
   set_time_limit(120s)
   expect_a_fair_run(tried.rails(), :own(wish.shape()))
 }

@@ -161,7 +161,7 @@ test "a roller of your own crosses a gap of just its width, and wins on the same
   }
 }
 
-test "a centimeter narrower, it drops through" {
+test "a roller of your own drops through a gap that's a centimeter wider than it is" {
   trial = on_culvert(229)
   expect trial.scores.size == 1 and earned(trial) == []
   expect trial.run.ending() == :dropped and trial.run.last().mark == 399

@@ -58,7 +58,7 @@ test "a roller that won't budge is told that it can't sink, just if it sits on a
 }
 
 // The flat begins at a gap of 50 cm. On this slope it touches 15 cm ahead, where the gap is 52.
-test "it's where the roller touches that counts, and not the gap under its axle" {
+test "the verdict looks for a flat stretch where the roller touches, and not under its axle" {
   expect on_link("orchard.own_200_36_35_35_20_7.0_49.48_69.8_62.12_88.16_114.20_140.24_166.28_192")
     .contains("can't sink there")
 }

@@ -1,3 +1,4 @@
+// What a change does to a run that's being shown.
 import test_tabs { BrowserTab, becomes_true, css, wait }
 import ./helpers { link_to, moment, open_page, settings, skip, text_of }
 import ./pointing { point_at }
@@ -61,7 +62,7 @@ test "a drag pauses the run as the gap first changes, and the roller then drops 
   expect text_of(tab, ".posts .number") == "5.0 s | 7.1 s" and text_of(tab, ".rosettes .won") == ""
 }
 
-test "Undo and Redo of that drag leave the run paused where it was" {
+test "Undo and Redo of a drag ahead of the roller leave the run paused where it was" {
   set_time_limit(120s)
   tab = spread_on_the_way()
   tab.pointer_up()
@@ -77,7 +78,7 @@ test "Undo and Redo of that drag leave the run paused where it was" {
   expect text_of(tab, ".rosettes .won b") == "Uphill"
 }
 
-test "so does abandoning it" {
+test "abandoning a drag ahead of the roller leaves the run paused where it was" {
   tab = spread_on_the_way()
   before = moment(tab)
   tab.press("escape")
@@ -155,6 +156,15 @@ test "a handle that can't move doesn't pause the run" {
 test "a change under or behind the roller ends the run and says why, unless you slide back first" {
   set_time_limit(120s)
   tab = open_page()
+  tab.click("Let it roll")
+  wait(3s)
+  tab.press_in("Gap at trestle 2", "up")
+  wait(1s)
+  expect is_at_the_foot(tab) and tab.is_visible(too_late)
+
+  tab.click("Start this lane over")
+  wait(6s)
+  expect not tab.is_visible(too_late)
   for handle in ["Height at trestle 6", "Gap at trestle 3"] {
     tab.type("Time in the run", "700")
     tab.press_in(handle, "up")
@@ -171,7 +181,7 @@ test "a change under or behind the roller ends the run and says why, unless you 
   expect tab.is_visible("Carry on") and moment(tab) == before
 }
 
-test "choosing or turning a roller puts it back at the foot" {
+test "choosing or turning a roller ends the run" {
   tab = open_page()
   pause_early(tab)
   tab.click("Lemon")
@@ -182,7 +192,7 @@ test "choosing or turning a roller puts it back at the foot" {
   expect is_at_the_foot(tab) and not tab.is_visible(too_late)
 }
 
-test "so does starting over, or its Undo or Redo, even if just one far trestle moves" {
+test "starting over ends the run, as do its Undo and Redo, even if just one far trestle moves" {
   set_time_limit(120s)
   tab = open_page()
   tab.press_in("Height at trestle 8", "up")
@@ -200,7 +210,7 @@ test "so does starting over, or its Undo or Redo, even if just one far trestle m
   }
 }
 
-test "so do undoing a link, a swap and another tab's change" {
+test "Undo or Redo of a link, a swap and another tab's change each end the run" {
   set_time_limit(120s)
   tab = open_page()
   tab.press_in("Height at trestle 8", "up")
@@ -218,7 +228,7 @@ test "so do undoing a link, a swap and another tab's change" {
   expect becomes_true(1s, () => is_at_the_foot(tab))
 }
 
-test "so does any change once the run is at its end, or while the roller is taken back" {
+test "any change resets a run that's at its end, or whose roller is being taken back" {
   set_time_limit(120s)
   tab = open_page()
 
