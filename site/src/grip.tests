@@ -1,6 +1,6 @@
 import test_tabs { BrowserTab, becomes_true, css }
-import ./helpers { open_page, save_text, setting_of, settings, skip }
-import ./pointing { Board }
+import ./helpers { open_lane, open_page, save_text, setting_of, settings, skip, text_of }
+import ./pointing { Board, point_at, pull, slide, touch }
 
 with test_tabs
 
@@ -138,4 +138,69 @@ test "a finger whose drag has ended doesn't take part in another's" {
   tab.finger_up(finger: 1)
   tab.finger_move("Gap at trestle 4", 19.0, 9.0, finger: 2)
   expect setting_of(tab, "Height at trestle 7") == 24 and setting_of(tab, "Gap at trestle 4") > 88
+}
+
+fn expect_undos(tab: BrowserTab, handle: Str, settings_in_turn: [Int]) {
+  for cm in settings_in_turn {
+    tab.click("Undo")
+    expect setting_of(tab, handle) == cm
+  }
+}
+
+test "a key ends a drag, and each of the two is a step to undo" {
+  tab = open_page()
+  for (handle, board, x, from, to) in [
+    ("Height at trestle 7", Board.height, 7.0, 24, 30),
+    ("Waist", :lathe, 0.0, 60, 65),
+  ] {
+    if board == :lathe { tab.click("Your own") }
+    pull(tab, board, (x, F64(from)), (x, F64(to)))
+    tab.press("up")
+    expect setting_of(tab, handle) == to + 1
+    point_at(tab, board, (x, F64(to + 6)))
+    expect setting_of(tab, handle) == to + 1
+    tab.pointer_up()
+    expect setting_of(tab, handle) == to + 1
+    expect_undos(tab, handle, [to, from])
+  }
+}
+
+test "while one finger drags on the lathe, another can't drag a trestle" {
+  tab = open_page()
+  tab.click("Your own")
+  touch(tab, :lathe, (0, 60), finger: 1)
+  slide(tab, :lathe, (0, 65), finger: 1)
+  touch(tab, :height, (7, 24), finger: 2)
+  slide(tab, :height, (7, 40), finger: 2)
+  tab.finger_up(finger: 2)
+  expect setting_of(tab, "Waist") == 65
+  slide(tab, :lathe, (0, 70), finger: 1)
+  tab.finger_up(finger: 1)
+  expect setting_of(tab, "Waist") == 70 and setting_of(tab, "Height at trestle 7") == 24
+  expect_undos(tab, "Waist", [60])
+}
+
+test "a trestle's drag goes on while the lathe is put away" {
+  tab = open_page()
+  tab.click("Your own")
+  pull(tab, :height, (7, 24), (7, 30))
+  (x, y) = middle_of(tab, "Height at trestle 7")
+  tab.press_in("Put away", "enter")
+  expect not tab.is_visible("The lathe")
+  point_in_window(tab, x, y + 6.0 * Board.height.scale(tab).1)
+  tab.pointer_up()
+  expect setting_of(tab, "Height at trestle 7") == 36
+  expect_undos(tab, "Height at trestle 7", [24])
+}
+
+test "going to another lane ends a drag, which is saved on its own lane" {
+  tab = open_page()
+  pull(tab, :height, (7, 24), (7, 30))
+  tab.press_in(css("[role=tab]:nth-child(2)"), "enter")
+  expect text_of(tab, ".goals h2") == "The Old Tramway"
+  point_at(tab, :height, (7, 50))
+  tab.pointer_up()
+  expect settings(tab, "height") == "0 6 12 18 24 30 36 42" and tab.is_disabled("Undo")
+  open_lane(tab, 1)
+  expect setting_of(tab, "Height at trestle 7") == 30
 }

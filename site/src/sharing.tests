@@ -3,6 +3,7 @@ import ./helpers {
   link_of, link_to, open_lane, open_page, read_save, save_text, settings, shape_of, skip, text_of,
   turn_a_fatter_cone,
 }
+import ./pointing { point_at, pull }
 import ./rules/lanes { Lane, Layout }
 import ./rules/samples { culvert_with, own_on_culvert }
 import ./rules/shape { Shape }
@@ -215,6 +216,13 @@ test "no links, stock rollers or work on another lane cost you a roller that you
   }
 }
 
+test "a link that differs from the lane only where that's fixed changes nothing" {
+  tab = open_page("/?rails=culvert.cone.5_10.4_50.10_100.18_160.26_150.28_190.30_190.32_190")
+  expect settings(tab, "height") == "0 4 10 18 26 28 30 32"
+  expect settings(tab, "gap") == "10 50 100 160 230 190 190 190" and text_of(tab, ".toast") == ""
+  expect tab.is_disabled("Undo") and tab.is_disabled("Start this lane over")
+}
+
 const top_on_orchard = "orchard.top.0_10.-5_20.12_30.18_40.24_50.30_60.36_70.42_80"
 const raised_orchard = "orchard.cone.0_10.4_36.8_62.12_88.16_114.20_140.24_166.29_192"
 
@@ -252,4 +260,19 @@ test "the first change to a link's rails saves them, even after Undo and Redo" {
   expect link_of(tab) == top_on_orchard.replace("42_80", "43_80")
   tab.click(swap_button)
   expect link_of(tab) == raised_orchard
+}
+
+test "a drag that's abandoned, or ends where it began, isn't a change to a link's rails" {
+  tab = compare_with_a_link([])
+  pull(tab, :height, (8, 42), (8, 50))
+  expect settings(tab, "height").ends_with(" 50")
+  tab.press("escape")
+  tab.pointer_up()
+  pull(tab, :height, (8, 42), (8, 50))
+  expect settings(tab, "height").ends_with(" 50")
+  point_at(tab, :height, (8, 42))
+  tab.pointer_up()
+  expect text_of(tab, ".toast") == "" and not tab.is_visible(swap_button)
+  tab.reload()
+  expect settings(tab, "height") == "0 4 8 12 16 20 24 29"
 }

@@ -1,5 +1,5 @@
 import test_tabs { css }
-import ../helpers { open_page, settings, text_of }
+import ../helpers { open_page, setting_of, settings, text_of }
 import ../pointing { point_at, pull, slide, touch }
 
 with test_tabs
@@ -103,6 +103,17 @@ test "the keys move a handle, but not the foot of the hill" {
   expect tab.is_disabled("Lower by 1 cm")
   tab.press_in("Height at trestle 1", "up")
   expect settings(tab, "height") == "0 -30 8 12 16 20 24 37" and tab.is_disabled("Raise by 1 cm")
+}
+
+test "a trestle's keys go by 1 or 10 cm or to the limit, and do nothing with Alt or Ctrl" {
+  tab = open_page()
+  for (key, height) in [
+    ("right", 13), ("shift+left", 3), ("alt+up", 3), ("ctrl+up", 3), ("end", 80),
+  ] {
+    tab.press_in("Height at trestle 4", key)
+    expect (key, setting_of(tab, "Height at trestle 4")) == (key, height)
+    expect tab.is_disabled("Raise by 1 cm") == (height == 80)
+  }
 }
 
 // The center goes from 57.35 cm to 37.12, and the drawing has 0 cm at 132 and 1.5 units to each.

@@ -1,6 +1,6 @@
 import test_tabs { BrowserTab, css, role, wait }
 import ../helpers {
-  link_to, moment, open_lane, open_page, read_save, save_text, shape_of, skip, text_of,
+  link_to, moment, open_lane, open_page, read_save, save_text, setting_of, shape_of, skip, text_of,
   turn_a_fatter_cone,
 }
 import ../pointing { point_at, pull, slide, touch }
@@ -65,6 +65,42 @@ test "the keys turn the roller, and each limit is named" {
     tab.press_in(handle, key)
     expect (shape_of(tab), text_of(tab, ".stop")) == ("{shape}", "{said}")
   }
+}
+
+test "a limit is only named once it stops a step, so the lathe's buttons stay enabled there" {
+  tab = open_lathe()
+  for key in ["alt+up", "ctrl+up"] {
+    tab.press_in("Waist", key)
+    expect setting_of(tab, "Waist") == 60
+  }
+
+  tab.press("shift+up")
+  for _ in 0..5 { tab.press("up") }
+  expect setting_of(tab, "Waist") == 75 and text_of(tab, ".stop") == ""
+  expect not tab.is_disabled("Larger by 1 cm")
+  tab.click("Larger by 1 cm")
+  expect setting_of(tab, "Waist") == 75
+    and text_of(tab, ".stop") == "The waist can't be over 75 cm."
+  tab.click("Undo")
+  expect setting_of(tab, "Waist") == 74
+}
+
+test "a limit that a key met is named until a pointer that's holding the handle moves" {
+  tab = open_lathe()
+  pull(tab, :lathe, (0, 60), (0, 65))
+  tab.press("end")
+  expect text_of(tab, ".stop") == "The waist can't be over 75 cm."
+  point_at(tab, :lathe, (0, 66))
+  expect setting_of(tab, "Waist") == 75 and text_of(tab, ".stop") == ""
+
+  // The lathe is away as this pointer lets go, and so doesn't hear of it.
+  tab.press_in("Put away", "enter")
+  tab.hover(css("h1"))
+  tab.pointer_up()
+  tab.click(role(:button, "Your own"))
+  tab.press_in("Waist", "up")
+  point_at(tab, :lathe, (0, 30))
+  expect text_of(tab, ".stop") == "The waist can't be over 75 cm."
 }
 
 // The gap's drawing has 0.54 units to a centimeter along the lane, and 0.6 across it from 94.
