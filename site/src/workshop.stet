@@ -1,6 +1,6 @@
 // The lane that's open, and how its rails and roller are set.
 import extra/undo
-import widgets/toasts
+import ./keeper
 import ./rules/dials { Dial }
 import ./rules/lanes { Lane, Layout }
 import ./rules/rails { TrestleIndex }
@@ -20,15 +20,6 @@ data Drag { part: Part, before: Layout }
 pub var lane = saved.notebook.open
 pub var layout = saved.notebook.layout(saved.notebook.open)
 pub var selected: TrestleIndex = 3
-
-// The notebook's layout for this lane, when this tab last read or wrote it.
-var kept = saved.notebook.layout(saved.notebook.open)
-
-// A link's layout, until the next change. Undo and Redo can show it, but don't save it.
-var borrowed: Layout? = none
-
-// A link's layout has been changed, and nothing has yet been saved over the player's own.
-var is_replacing_own = false
 
 var history = undo.History<Version>.new()
 
@@ -50,7 +41,7 @@ tested claim @trial.run.course.rails == @layout.rails and @trial.run.course.roll
 tested claim @trial.plan == @lane.plan()
 
 // They're also the ones that are saved, unless they're being dragged or are an unchanged link's.
-tested claim @is_dragging or @layout == @borrowed or @layout == saved.notebook.layout(@lane)
+tested claim @is_dragging or keeper.is_borrowed(@layout) or @layout == saved.notebook.layout(@lane)
 
 pub fn open(next: Lane) {
   if next == @lane { return }
@@ -63,17 +54,17 @@ pub fn open(next: Lane) {
 
 // Follows another tab's change to this lane, so that the next change here isn't saved over it.
 pub fn catch_up() {
-  if saved.notebook.layout(@lane) != @kept { load() }
+  if keeper.is_out_of_date(@lane) { load() }
 }
 
-// Sets up someone else's rails. They aren't saved until you change them, and then your own are set
-// aside. If they come with a stock roller, yours stays at hand, as it does when you choose one.
+// Shows a link's layout, without saving it. If it comes with a stock roller, yours stays at hand,
+// as it does when you choose one.
 pub fn borrow(next: Lane, linked: Layout) {
   open(next)
   offered = Layout { ..@layout.with_roller(linked.roller), rails: linked.rails }
   if offered == @layout { return }
   record(:whole, @layout)
-  @borrowed = offered
+  keeper.borrow(offered)
   put(:whole, offered)
 }
 
@@ -124,9 +115,7 @@ pub fn end_drag() {
   ended = @open_drag.take() else return
   if ended.before == @layout { return }
   record(ended.part, ended.before)
-  if @borrowed == ended.before { @is_replacing_own = true }
-  @borrowed = none
-  keep()
+  keeper.keep_change(@lane, ended.before, @layout)
 }
 
 pub fn cancel_drag() {
@@ -154,26 +143,14 @@ fn record(part: Part, before: Layout) {
 fn retrace(part: Part, to: Version) {
   put(part, to.layout)
   @last_changed = to.last_changed
-  keep()
+  keeper.keep(@lane, @layout)
 }
 
 // Starts afresh from the notebook's layout.
 fn load() {
-  @kept = saved.notebook.layout(@lane)
-  (@layout, @open_drag, @borrowed, @is_replacing_own) = (@kept, none, none, false)
+  (@layout, @open_drag) = (keeper.load(@lane), none)
   @history.clear()
   show.reset()
-}
-
-fn keep() {
-  if @layout == @kept or @layout == @borrowed { return }
-  if @is_replacing_own and @kept != @plan.start {
-    saved.set_aside(@lane)
-    toasts.show("Your own rails are set aside. The swap button brings them back.")
-  }
-
-  saved.keep_layout(@lane, @layout)
-  (@kept, @is_replacing_own) = (@layout, false)
 }
 
 fn turned(dial: Dial, index: TrestleIndex, cm: Int) -> Layout {
