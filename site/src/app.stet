@@ -4,6 +4,7 @@ import widgets/toasts
 import widgets/tooltips
 import ./bench/bench { Bench }
 import ./help { Help }
+import ./history
 import ./keys
 import ./lathe/lathe { Lathe }
 import ./panel/goals { Goals }
@@ -76,10 +77,10 @@ view Tools() {
         <Icon name={icons.arrow_left_right}/>
       </Tool>
     }
-    <Tool label="Undo" disabled={not workshop.can_undo} on.click={workshop.undo_change()}>
+    <Tool label="Undo" disabled={not history.can_undo} on.click={workshop.undo_change()}>
       <Icon name={icons.undo_2}/>
     </Tool>
-    <Tool label="Redo" disabled={not workshop.can_redo} on.click={workshop.redo_change()}>
+    <Tool label="Redo" disabled={not history.can_redo} on.click={workshop.redo_change()}>
       <Icon name={icons.redo_2}/>
     </Tool>
     <Tool

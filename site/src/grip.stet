@@ -2,7 +2,8 @@
 //
 // A board can shift or change size under a held handle, as when a change clears the verdict and a
 // scrollbar goes. So it's measured just once, and after that only the pointer is.
-import ./workshop { Part }
+import ./history { Part }
+import ./workshop
 
 // `from` is in the window's pixels, and `scale` is how many of the board's units each one covered.
 data Grip { pointer: Int, from: (F64, F64), scale: F64, window: (Int, Int) }

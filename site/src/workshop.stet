@@ -1,5 +1,5 @@
 // The lane that's open, and how its rails and roller are set.
-import extra/undo
+import ./history { Part }
 import ./keeper
 import ./rules/dials { Dial }
 import ./rules/lanes { Lane, Layout }
@@ -10,21 +10,11 @@ import ./rules/trial { Trial }
 import ./saved
 import ./show
 
-// What a step changes. Only a trestle's can keep the run, and the same goes for undoing it. Two
-// layouts don't show which it was, since starting over may move just one trestle too.
-pub type Part = trestle | roller | whole
-
-data Version { layout: Layout, last_changed: Part }
 data Drag { part: Part, before: Layout }
 
 pub var lane = saved.notebook.open
 pub var layout = saved.notebook.layout(saved.notebook.open)
 pub var selected: TrestleIndex = 3
-
-var history = undo.History<Version>.new()
-
-// This is for the step that Undo would take back.
-var last_changed = Part.whole
 
 // The whole of a handle's drag is one step.
 var open_drag: Drag? = none
@@ -33,8 +23,6 @@ pub live plan = @lane.plan()
 pub live trial = Trial(@plan, @layout)
 pub live is_dragging = @open_drag is not none
 pub live is_turning = @open_drag?.part == :roller
-pub live can_undo = @history.can_undo()
-pub live can_redo = @history.can_redo()
 
 // The run that's shown and judged is on the very rails and roller that the drawings show.
 tested claim @trial.run.course.rails == @layout.rails and @trial.run.course.roller == @layout.roller
@@ -63,7 +51,7 @@ pub fn borrow(next: Lane, linked: Layout) {
   open(next)
   offered = Layout { ..@layout.with_roller(linked.roller), rails: linked.rails }
   if offered == @layout { return }
-  record(:whole, @layout)
+  history.record(:whole, @layout)
   keeper.borrow(offered)
   put(:whole, offered)
 }
@@ -114,7 +102,7 @@ pub fn drag_shape(setting: Setting, cm: Int) -> Limit? {
 pub fn end_drag() {
   ended = @open_drag.take() else return
   if ended.before == @layout { return }
-  record(ended.part, ended.before)
+  history.record(ended.part, ended.before)
   keeper.keep_change(@lane, ended.before, @layout)
 }
 
@@ -123,33 +111,20 @@ pub fn cancel_drag() {
   put(canceled.part, canceled.before)
 }
 
-pub fn undo_change() {
+pub fn undo_change() { retrace(history.go_back) }
+pub fn redo_change() { retrace(history.go_forward) }
+
+fn retrace(step: fn(Layout) -> (Part, Layout)?) {
   end_drag()
-  var version = Version { layout: @layout, last_changed: @last_changed }
-  if @history.undo(edit version) { retrace(@last_changed, version) }
-}
-
-pub fn redo_change() {
-  end_drag()
-  var version = Version { layout: @layout, last_changed: @last_changed }
-  if @history.redo(edit version) { retrace(version.last_changed, version) }
-}
-
-fn record(part: Part, before: Layout) {
-  @history.record(Version { layout: before, last_changed: @last_changed })
-  @last_changed = part
-}
-
-fn retrace(part: Part, to: Version) {
-  put(part, to.layout)
-  @last_changed = to.last_changed
+  (part, reached) = step(@layout) else return
+  put(part, reached)
   keeper.keep(@lane, @layout)
 }
 
 // Starts afresh from the notebook's layout.
 fn load() {
   (@layout, @open_drag) = (keeper.load(@lane), none)
-  @history.clear()
+  history.clear()
   show.reset()
 }
 
