@@ -1,48 +1,20 @@
 // A drawing with a handle for each trestle, which can be dragged or moved by the arrow keys.
 import icons { Icon }
-import ../grip
+import ../handles/controls { Board, nudge }
+import ../handles/drag { Pull }
 import ../rules/dials { Dial }
 import ../rules/rails { TrestleIndex, trestle_count }
 import ../workshop
 import ./drawings { GapDrawing, HeightDrawing }
 import ./sheet
 
-// The handle that was last picked up. It was at `setting`, on this `side` of the middle.
-data Pickup { index: TrestleIndex, setting: Int, side: F64 }
-
 pub view Bench(dial: Dial) {
-  var pressed: TrestleIndex? = none
-  var pickup: Pickup? = none
-
-  // A handle only says that it was pressed. The event goes on to the board, which can measure it.
-  fn take_hold(event: PointerEvent) {
-    index = @pressed.take() else return
-    if not grip.take_hold(event, :trestle, sheet.width) { return }
-    @pickup = Pickup {
-      index,
-      setting: dial.setting(workshop.layout, index),
-      side: 1.0.copysign(event.y * sheet.height / event.height - sheet.middle),
-    }
-  }
-
-  fn follow(event: PointerEvent) {
-    held = @pickup else return
-    (_, down) = grip.moved(event) else return
-    workshop.drag(dial, held.index, held.setting_after(dial, down))
-  }
-
   <section class="bench bench-{dial.name}" aria-label={heading(dial)}>
     <header>
       <h2>{heading(dial)}</h2>
       <Stepper dial={dial}/>
     </header>
-    <div
-      class="board"
-      on.pointerdown={take_hold(event)}
-      on.pointermove={follow(event)}
-      on.pointerup={grip.let_go(event, false)}
-      on.pointercancel={grip.let_go(event, true)}
-    >
+    <Board size={(sheet.width, sheet.height)} on.pull={follow(value)}>
       <svg viewBox="0 0 {sheet.width} {sheet.height}" aria-hidden="true">
         <rect
           class="column"
@@ -55,9 +27,9 @@ pub view Bench(dial: Dial) {
         <Settings dial={dial}/>
       </svg>
       for index in 0..trestle_count {
-        <Handle dial={dial} index={index} on.press={@pressed = index}/>
+        <Handle dial={dial} index={index} on.press={controls.press(:trestle(dial, index))}/>
       }
-    </div>
+    </Board>
   </section>
 }
 
@@ -68,13 +40,15 @@ table heading(dial: Dial) -> Str {
 
 // The handle moves as far as the pointer has. A gap is its distance from the middle, on either
 // side.
-fn Pickup.setting_after(self, dial: Dial, moved: F64) -> Int {
+fn follow(pull: Pull) {
+  :trestle(dial, _) = pull.handle else return
+  side = 1.0.copysign(pull.board_y - sheet.middle)
   cm = match dial {
-    :height => F64(@setting) - moved / sheet.units_per_height
-    :gap => (F64(@setting) + @side * moved / sheet.units_per_gap).abs()
+    :height => F64(pull.setting) - pull.down / sheet.units_per_height
+    :gap => (F64(pull.setting) + side * pull.down / sheet.units_per_gap).abs()
   }
 
-  cm.round().to_int_clamped(-1000, 1000)
+  _ = drag.move_to(cm.round().to_int_clamped(-1000, 1000))
 }
 
 view Settings(dial: Dial) {
@@ -140,11 +114,11 @@ fn press_key(dial: Dial, index: TrestleIndex, event: KeyEvent) {
   if event.ctrl or event.meta or event.alt { return }
   step = if event.shift { 10 } else { 1 }
   match event.key {
-    "ArrowUp" | "ArrowRight" => workshop.nudge(dial, index, step)
-    "ArrowDown" | "ArrowLeft" => workshop.nudge(dial, index, -step)
-    "Home" => workshop.set(dial, index, dial.least)
-    "End" => workshop.set(dial, index, dial.most)
-    "Escape" => workshop.cancel_drag()
+    "ArrowUp" | "ArrowRight" => _ = nudge(:trestle(dial, index), step)
+    "ArrowDown" | "ArrowLeft" => _ = nudge(:trestle(dial, index), -step)
+    "Home" => _ = nudge(:trestle(dial, index), -1000)
+    "End" => _ = nudge(:trestle(dial, index), 1000)
+    "Escape" => drag.cancel()
     else => return
   }
 
@@ -164,7 +138,7 @@ view Stepper(dial: Dial) {
       class="small icon"
       aria-label="{@names.0} by 1 cm"
       disabled={@is_fixed or @setting == dial.least}
-      on.click={workshop.nudge(dial, @index, -1)}
+      on.click={_ = nudge(:trestle(dial, @index), -1)}
     >
       <Icon name={icons.minus}/>
     </button>
@@ -172,7 +146,7 @@ view Stepper(dial: Dial) {
       class="small icon"
       aria-label="{@names.1} by 1 cm"
       disabled={@is_fixed or @setting == dial.most}
-      on.click={workshop.nudge(dial, @index, 1)}
+      on.click={_ = nudge(:trestle(dial, @index), 1)}
     >
       <Icon name={icons.plus}/>
     </button>

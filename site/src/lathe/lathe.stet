@@ -3,7 +3,8 @@
 import icons { Icon }
 import widgets/menus
 import ../bench/sheet { points }
-import ../grip
+import ../handles/controls { Board }
+import ../handles/drag { Pull }
 import ../rules/roller { Roller, stock }
 import ../rules/shape {
   Limit, Setting, Shape, fattest_waist, most_liters, narrowest, thinnest_tip, thinnest_waist,
@@ -23,9 +24,6 @@ const ruler = 85.0
 // Every setting meets a limit before it gets this far, either way.
 const far = 1000
 
-// The handle that was last picked up, when its setting was `size`.
-data Pickup { setting: Setting, size: Int }
-
 pub var is_away = false
 
 pub fn bring_out() {
@@ -35,34 +33,24 @@ pub fn bring_out() {
 
 pub view Lathe(shape: Shape) {
   var selected = Setting.waist
-  var pressed: Setting? = none
-  var pickup: Pickup? = none
 
   // The limit that last stopped a handle, which is told for as long as the shape stays as it was.
   var stop: (Limit, Roller)? = none
 
   fn tell(limit: Limit?) { @stop = limit.map(met => (met, workshop.layout.roller)) }
 
-  fn nudge(setting: Setting, cm: Int) {
-    tell(workshop.turn(setting, workshop.layout.own_or_copy().size(setting) + cm))
-  }
+  fn nudge(setting: Setting, cm: Int) { tell(controls.nudge(:lathe(setting), cm)) }
 
-  // As on the benches, a handle only says that it was pressed, and the board measures the event.
-  fn take_hold(event: PointerEvent) {
-    setting = @pressed.take() else return
-    if not grip.take_hold(event, :roller, across) { return }
-    @pickup = Pickup { setting, size: shape.size(setting) }
-  }
-
-  fn follow(event: PointerEvent) {
-    held = @pickup else return
-    moved = grip.moved(event) else return
-    tell(workshop.drag_shape(held.setting, held.size_after(moved)))
+  // The handle moves as far as the pointer has. The width's takes both tips with it.
+  fn follow(pull: Pull) {
+    :lathe(setting) = pull.handle else return
+    cm = if setting == :width { 2.0 * pull.right } else { -pull.down }
+    tell(drag.move_to(pull.setting + cm.round().to_int_clamped(-far, far)))
   }
 
   // A handle that's still held would never hear that it was let go.
   fn put_away() {
-    if workshop.is_turning { workshop.end_drag() }
+    if drag.dragged is some(:lathe(_)) { drag.finish() }
     @is_away = true
     Window.focus("your-own")
   }
@@ -75,7 +63,7 @@ pub view Lathe(shape: Shape) {
       "ArrowDown" | "ArrowLeft" => nudge(setting, -step)
       "Home" => nudge(setting, -far)
       "End" => nudge(setting, far)
-      "Escape" => workshop.cancel_drag()
+      "Escape" => drag.cancel()
       else => return
     }
 
@@ -88,24 +76,21 @@ pub view Lathe(shape: Shape) {
       <Stepper setting={@selected} on.step={nudge(@selected, value)}/>
       <button class="small" on.click={put_away()}>"Put away"</button>
     </header>
-    <div
-      class="board"
-      on.pointerdown={take_hold(event)}
-      on.pointermove={follow(event)}
-      on.pointerup={grip.let_go(event, false)}
-      on.pointercancel={grip.let_go(event, true)}
-    >
+    <Board size={(across, down)} on.pull={follow(value)}>
       <Drawing shape={shape} selected={@selected}/>
       for setting in Setting.all {
         <Handle
           shape={shape}
           setting={setting}
           on.focus={@selected = setting}
-          on.pointerdown={(@selected, @pressed) = (setting, setting)}
+          on.pointerdown={
+            @selected = setting
+            controls.press(:lathe(setting))
+          }
           on.keydown={press_key(setting, event)}
         />
       }
-    </div>
+    </Board>
     <div class="wood">
       <p>"Wood: " <b>{shape.liters().with_commas()}</b> " of {most_liters.with_commas()} liters"</p>
       <p class="stop" role="status">
@@ -138,12 +123,6 @@ table short_title(setting: Setting) -> Str {
   :half           => "½ out"
   :three_quarters => "¾ out"
   else            => setting.title
-}
-
-// The handle moves as far as the pointer has. The width's takes both tips with it.
-fn Pickup.size_after(self, moved: (F64, F64)) -> Int {
-  cm = if @setting == :width { 2.0 * moved.0 } else { -moved.1 }
-  @size + cm.round().to_int_clamped(-far, far)
 }
 
 fn handle_place(shape: Shape, setting: Setting) -> (F64, F64) {

@@ -1,6 +1,6 @@
 import test_tabs { BrowserTab, becomes_true, css }
-import ./helpers { open_lane, open_page, save_text, setting_of, settings, skip, text_of }
-import ./pointing { Board, point_at, pull, slide, touch }
+import ../helpers { open_lane, open_page, save_text, setting_of, settings, skip, text_of }
+import ../pointing { Board, point_at, pull, slide, touch }
 
 with test_tabs
 
@@ -35,7 +35,7 @@ test "a held handle doesn't jump when the window is narrowed" {
   }
 }
 
-table Handle | label: Str            | board: Board {
+table Sample | label: Str            | board: Board {
   gap        | "Gap at trestle 4"    | :gap
   height     | "Height at trestle 7" | :height
   width      | "Width"               | :lathe
@@ -49,7 +49,7 @@ const windows = [(1366, 768), (1366, 600), (1200, 768), (1024, 768), (768, 1024)
 fn a_few_pixels() -> F64 { F64(Random.below(17) - 8) }
 
 // Drags a handle a few pixels, upsets the page, and moves the pointer again.
-fn drag_through(tab: BrowserTab, handle: Handle, upset: Upset) {
+fn drag_through(tab: BrowserTab, handle: Sample, upset: Upset) {
   window = Random.below(windows.size)
   tab.resize(windows[window].0, windows[window].1)
   if upset == :verdict { tab.click("Skip to the end") }
@@ -88,7 +88,7 @@ test "a setting goes just as far as the pointer, until the window's size changes
   set_time_limit(240s)
   tab = open_page()
   tab.click("Your own")
-  for handle in Handle.all {
+  for handle in Sample.all {
     for upset in Upset.all {
       for _ in 0..2 { drag_through(tab, handle, upset) }
     }
