@@ -3,7 +3,7 @@
 import icons { Icon }
 import widgets/menus
 import ../bench/sheet { points }
-import ../handles/controls { Board }
+import ../handles/controls { Board, Slider, Stepper, far }
 import ../handles/drag { Pull }
 import ../rules/roller { Roller, stock }
 import ../rules/shape {
@@ -20,9 +20,6 @@ const down = 184.0
 
 // The width is measured off on a line below the roller, where no other handle can be in the way.
 const ruler = 85.0
-
-// Every setting meets a limit before it gets this far, either way.
-const far = 1000
 
 pub var is_away = false
 
@@ -55,39 +52,25 @@ pub view Lathe(shape: Shape) {
     Window.focus("your-own")
   }
 
-  fn press_key(setting: Setting, event: KeyEvent) {
-    if event.ctrl or event.meta or event.alt { return }
-    step = if event.shift { 10 } else { 1 }
-    match event.key {
-      "ArrowUp" | "ArrowRight" => nudge(setting, step)
-      "ArrowDown" | "ArrowLeft" => nudge(setting, -step)
-      "Home" => nudge(setting, -far)
-      "End" => nudge(setting, far)
-      "Escape" => drag.cancel()
-      else => return
-    }
-
-    event.prevent_default()
-  }
-
   <section id="lathe" class="bench lathe" aria-label="The lathe">
     <header>
       <h2>"The lathe"</h2>
-      <Stepper setting={@selected} on.step={nudge(@selected, value)}/>
+      <Stepper
+        title={@selected.title}
+        less="Smaller"
+        more="Larger"
+        on.step={nudge(@selected, value)}
+      />
       <button class="small" on.click={put_away()}>"Put away"</button>
     </header>
     <Board size={(across, down)} on.pull={follow(value)}>
       <Drawing shape={shape} selected={@selected}/>
       for setting in Setting.all {
-        <Handle
+        <SizeSlider
           shape={shape}
           setting={setting}
-          on.focus={@selected = setting}
-          on.pointerdown={
-            @selected = setting
-            controls.press(:lathe(setting))
-          }
-          on.keydown={press_key(setting, event)}
+          on.select={@selected = setting}
+          on.step={nudge(setting, value)}
         />
       }
     </Board>
@@ -161,27 +144,24 @@ view Drawing(shape: Shape, selected: Setting) {
   </svg>
 }
 
-view Handle(shape: Shape, setting: Setting, ...div) {
+view SizeSlider(shape: Shape, setting: Setting, on.select, on.step: Int) {
   live place = handle_place(shape, setting)
 
   // On a narrow roller the handles are close, and none may reach over its neighbor.
   live room = if setting == :width { 100.0 } else { F64(shape.width) / 8.0 / across * 100.0 }
 
-  <div
-    class="handle"
-    role="slider"
-    tabindex="0"
+  <Slider
+    handle={:lathe(setting)}
     aria-label={setting.title}
     aria-orientation={if setting == :width { "horizontal" } else { "vertical" }}
     aria-valuemin={reach(shape, setting, -far)}
     aria-valuemax={reach(shape, setting, far)}
-    aria-valuenow={shape.size(setting)}
-    aria-valuetext="{shape.size(setting)} cm"
     style.left="{(@place.0 - left) / across * 100.0}%"
     style.top="{(@place.1 - top) / down * 100.0}%"
     style.max-width="{@room}%"
-    ...
-  ></div>
+    on.select={on.select()}
+    on.step={on.step(value)}
+  />
 }
 
 view StartFrom() {
@@ -198,17 +178,4 @@ view StartFrom() {
       </menus.MenuItem>
     }
   </menus.Menu>
-}
-
-// This sets a size to the centimeter, which a finger can't.
-view Stepper(setting: Setting, on.step: Int) {
-  <div class="stepper">
-    <span>{setting.title}</span>
-    <button class="small icon" aria-label="Smaller by 1 cm" on.click={on.step(-1)}>
-      <Icon name={icons.minus}/>
-    </button>
-    <button class="small icon" aria-label="Larger by 1 cm" on.click={on.step(1)}>
-      <Icon name={icons.plus}/>
-    </button>
-  </div>
 }
