@@ -5,8 +5,9 @@ import ../rules/roller { Roller }
 import ../rules/seat { seat_at }
 import ../rules/units { centimeters, lane_length }
 import ../show
+import ../svg { points }
 import ../workshop
-import ./sheet { gap_y, height_y, points, trestle_x, x_of }
+import ./sheet { gap_y, height_y, trestle_x, x_of }
 
 pub view HeightDrawing() {
   live rails = workshop.layout.rails

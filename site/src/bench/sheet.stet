@@ -16,7 +16,3 @@ pub fn height_y(cm: F64) -> F64 { 132.0 - cm * units_per_height }
 
 // `side` is -1 for the far rail, and 1 for the near one.
 pub fn gap_y(cm: F64, side: F64) -> F64 { middle + side * cm * units_per_gap }
-
-pub fn points(corners: [(F64, F64)]) -> Text {
-  corners.map(((x, y)) => "{x.round_to(1)},{y.round_to(1)}").join(" ")
-}

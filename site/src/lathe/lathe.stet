@@ -2,7 +2,6 @@
 // origin is the roller's center.
 import icons { Icon }
 import widgets/menus
-import ../bench/sheet { points }
 import ../handles/controls { Board, Slider, Stepper, far }
 import ../handles/drag { Pull }
 import ../rules/roller { Roller, stock }
@@ -11,6 +10,7 @@ import ../rules/shape {
   widest,
 }
 import ../saved
+import ../svg { points }
 import ../workshop
 
 const left = -145.0

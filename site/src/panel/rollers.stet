@@ -1,12 +1,12 @@
 // The choice of roller, and a drawing from the end of the lane of how it sits on the rails.
 import icons { Icon }
-import ../bench/sheet { points }
 import ../lathe/lathe
 import ../rules/rails { trestle_spacing }
 import ../rules/roller { Roller, stock }
 import ../rules/seat { seat_at }
 import ../rules/units { centimeters }
 import ../show
+import ../svg { points }
 import ../workshop
 
 table character(roller: Roller) -> Str {
