@@ -17,7 +17,7 @@ pub fn Dial.is_fixed(self, plan: Plan, index: TrestleIndex) -> Bool {
   if self == :height { is_height_fixed(index) } else { plan.fixed_gaps.has(index) }
 }
 
-// A dial that's turned too far stays at its limit.
+// A dial that's set too far stays at its limit.
 pub fn Dial.set(self, edit layout: Layout, index: TrestleIndex, cm: Int) {
   claim @setting(layout, index) == cm.clamp(@least, @most)
   claim layout.roller == old layout.roller and layout.shelved == old layout.shelved

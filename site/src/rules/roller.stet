@@ -137,11 +137,18 @@ pub fn Roller.pieces(self) -> Int {
   if self is :own(_) { 12 } else { 10 }
 }
 
+// The ends of those pieces are numbered from the far tip to the near one. This gives the gap that
+// would meet one, which is negative on the far side, and its radius. Both are in micrometers.
+pub fn Roller.corner(self, number: Int) -> (Int, Int) {
+  gap = @width() * microns_per_cm * (number - @pieces()) / @pieces()
+  (gap, @radius_at(gap.abs()))
+}
+
 // The outline that the lathe leaves, in centimeters along the axle and away from it.
 pub fn Roller.outline(self) -> List<(F64, F64)> {
   half = List.filled_by(2 * @pieces() + 1, i => {
-    gap = @width() * microns_per_cm * (i - @pieces()) / @pieces()
-    (centimeters(gap) / 2.0, centimeters(@radius_at(gap.abs())))
+    (gap, radius) = @corner(i)
+    (centimeters(gap) / 2.0, centimeters(radius))
   })
 
   half + half.reversed().map(((along, radius)) => (along, -radius))

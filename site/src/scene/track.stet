@@ -7,7 +7,7 @@ import ../rules/units { lane_length, meters }
 import ./brush { Brush, scatter }
 import ./camera { Place }
 import ./land { water }
-import ./turning
+import ./roller_bands { band_count, paint_band, ring }
 
 type Part = band(Int) | rail(Place, Place) | leg(Place, is_stone: Bool)
 
@@ -22,16 +22,14 @@ pub fn paint(brush: Brush, trial: Trial, pose: Pose, calm: F64) {
   paint_bale(brush, trial)
 
   var parts = rail_parts(trial, -1.0) + rail_parts(trial, 1.0)
-  for band in 0..turning.band_count(roller) {
-    parts.push(
-      ((turning.ring(roller, band).z + turning.ring(roller, band + 1).z) / 2.0, :band(band))
-    )
+  for band in 0..band_count(roller) {
+    parts.push(((ring(roller, band).z + ring(roller, band + 1).z) / 2.0, :band(band)))
   }
 
   parts.sort_with((a, b) => a.0 < b.0)
   for (_, part) in parts {
     match part {
-      :band(band) => turning.paint_band(brush, roller, pose, band)
+      :band(band) => paint_band(brush, roller, pose, band)
       :rail(from, to) => paint_rail(brush, from, to)
       :leg(top, is_stone) => paint_leg(brush, top, is_stone)
     }

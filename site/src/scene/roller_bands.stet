@@ -2,7 +2,7 @@
 import math { tau }
 import ../rules/pose { Pose }
 import ../rules/roller { Roller }
-import ../rules/units { meters, microns_per_cm }
+import ../rules/units { meters }
 import ./brush { Brush }
 import ./camera { Place }
 import ./land { water }
@@ -18,8 +18,8 @@ const sunlight = Place { x: -0.42, y: 0.72, z: 0.55 }
 pub data Ring { z: F64, radius: F64 }
 
 pub fn ring(roller: Roller, number: Int) -> Ring {
-  gap = roller.width() * microns_per_cm * (number - roller.pieces()) / roller.pieces()
-  Ring { z: meters(gap) / 2.0, radius: meters(roller.radius_at(gap.abs())) }
+  (gap, radius) = roller.corner(number)
+  Ring { z: meters(gap) / 2.0, radius: meters(radius) }
 }
 
 pub fn paint_band(brush: Brush, roller: Roller, pose: Pose, band: Int) {
