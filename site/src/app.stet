@@ -72,7 +72,7 @@ view Tools() {
   live is_muted = saved.notebook.is_muted
 
   <div class="tools">
-    if not saved.notebook.others(workshop.lane).is_empty() {
+    if not saved.notebook.aside(workshop.lane).is_empty() {
       <Tool label="Swap with the rails that are set aside" on.click={workshop.swap()}>
         <Icon name={icons.arrow_left_right}/>
       </Tool>

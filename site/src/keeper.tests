@@ -28,7 +28,7 @@ fn visit_with_own_rails() -> BrowserTab {
 // The lane's saved layout, and all that are set aside there.
 fn saved_layouts(tab: BrowserTab, lane: Lane) -> List<Layout> {
   book = read_save(tab)
-  [book.layout(lane)] + book.others(lane)
+  [book.layout(lane)] + book.aside(lane)
 }
 
 // Whether the second lane has rails with these gaps saved, in use or set aside.
@@ -327,7 +327,7 @@ fn expect_to_match(tab: BrowserTab, model: Model, is_set_aside: Bool) {
 
   book = read_save(tab)
   expect setup_of(book.layout(:orchard)) == model.saved
-  expect in_order(book.others(:orchard).map(setup_of))
+  expect in_order(book.aside(:orchard).map(setup_of))
     == in_order(model.aside.filter(setup => setup != model.saved))
 
   expect text_of(tab, ".toast").contains("set aside") == is_set_aside

@@ -4,8 +4,11 @@ import ./lanes { Lane, Layout }
 import ./shape { Shape }
 import ./trial { Rosette, Trial }
 
-// `spares` has the layouts that were set aside for a link's, with the next to come back first.
-pub data Entry { layout: Layout? = none, rosettes: List<Rosette> = [], spares: List<Layout> = [] }
+// `aside` has the layouts that were set aside for a link's, with the next to come back first.
+pub data Entry { layout: Layout? = none, rosettes: List<Rosette> = [], aside: List<Layout> = [] }
+
+// This is the name that players' saves have for it.
+pub Entry is Json { aside as "spares" }
 
 pub data Notebook {
   open: Lane = :orchard,
@@ -35,50 +38,50 @@ pub fn Notebook.keep(edit self, lane: Lane, layout: Layout) {
     every kind: Rosette { @has_won(other, kind) == old @has_won(other, kind) }
   }
 
-  claim every other: Lane { @spares(other) == old @spares(other) }
+  claim every other: Lane { @all_aside(other) == old @all_aside(other) }
 
   @entries.get_or_insert(lane, Entry {}).layout = layout
 }
 
 // Whether the lane has this layout, in use or set aside.
 spec fn Notebook.holds(self, lane: Lane, layout: Layout) -> Bool {
-  lane.plan().admit(layout) == @layout(lane) or @spares(lane).has(layout)
+  lane.plan().admit(layout) == @layout(lane) or @all_aside(lane).has(layout)
 }
 
-fn Notebook.spares(self, lane: Lane) -> List<Layout> { @entries.get(lane)?.spares else [] }
+fn Notebook.all_aside(self, lane: Lane) -> List<Layout> { @entries.get(lane)?.aside else [] }
 
 // The layouts that are set aside, but for the one that's in use.
-pub fn Notebook.others(self, lane: Lane) -> List<Layout> {
+pub fn Notebook.aside(self, lane: Lane) -> List<Layout> {
   in_use = @layout(lane)
-  @spares(lane).filter(spare => spare != in_use)
+  @all_aside(lane).filter(layout => layout != in_use)
 }
 
-// Keeps a spare copy of the layout that's in use.
+// Sets aside a copy of the layout that's in use.
 pub fn Notebook.set_aside(edit self, lane: Lane) {
-  claim @spares(lane).has(old @layout(lane))
+  claim @all_aside(lane).has(old @layout(lane))
   claim has_lost_nothing(old self, self)
 
-  spares = [@layout(lane)] + @others(lane)
-  @entries.get_or_insert(lane, Entry {}).spares = spares
+  aside = [@layout(lane)] + @aside(lane)
+  @entries.get_or_insert(lane, Entry {}).aside = aside
 }
 
 // Takes up the next layout that's set aside, and puts the one in use at the back of the line.
 pub fn Notebook.swap(edit self, lane: Lane) {
-  claim if old @others(lane).first() is some(next) { @layout(lane) == lane.plan().admit(next) }
+  claim if old @aside(lane).first() is some(next) { @layout(lane) == lane.plan().admit(next) }
   claim has_lost_nothing(old self, self)
 
-  others = @others(lane)
-  next = others.first() else return
-  spares = others[1..] + [@layout(lane)]
+  line = @aside(lane)
+  next = line.first() else return
+  aside = line[1..] + [@layout(lane)]
   edit entry = @entries.get_or_insert(lane, Entry {})
-  (entry.layout, entry.spares) = (next, spares)
+  (entry.layout, entry.aside) = (next, aside)
 }
 
 spec fn has_lost_nothing(before: Notebook, after: Notebook) -> Bool {
   every lane: Lane {
     (every kind: Rosette { after.has_won(lane, kind) == before.has_won(lane, kind) })
       and after.holds(lane, before.layout(lane))
-      and every spare in before.spares(lane) { after.holds(lane, spare) }
+      and every layout in before.all_aside(lane) { after.holds(lane, layout) }
   }
 }
 
@@ -103,7 +106,7 @@ pub fn Notebook.award(edit self, lane: Lane, trial: Trial) {
   }
 
   claim every other: Lane { @layout(other) == old @layout(other) }
-  claim every other: Lane { @spares(other) == old @spares(other) }
+  claim every other: Lane { @all_aside(other) == old @all_aside(other) }
 
   for at, rosette in Rosette.all {
     invariant every other: Lane {
@@ -125,7 +128,7 @@ fn Notebook.pin(edit self, lane: Lane, rosette: Rosette) {
   }
 
   claim every other: Lane { @layout(other) == old @layout(other) }
-  claim every other: Lane { @spares(other) == old @spares(other) }
+  claim every other: Lane { @all_aside(other) == old @all_aside(other) }
 
   if not @has_won(lane, rosette) {
     @entries.get_or_insert(lane, Entry {}).rosettes.push(rosette)
