@@ -109,8 +109,8 @@ table short_title(setting: Setting) -> Str {
 }
 
 fn handle_place(shape: Shape, setting: Setting) -> (F64, F64) {
-  if setting == :width { return (F64(shape.width) / 2.0, ruler) }
-  (F64(shape.width * (Int(setting) - 1)) / 8.0, -F64(shape.size(setting)))
+  quarters = setting.quarters_out else return (F64(shape.width) / 2.0, ruler)
+  (F64(shape.width * quarters) / 8.0, -F64(shape.size(setting)))
 }
 
 // The least or the most that a setting can be, while the others stay as they are.

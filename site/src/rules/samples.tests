@@ -41,6 +41,10 @@ pub data Wish { width: Width, radii: [Radius; 5] }
 
 pub fn Wish.shape(self) -> Shape {
   var shape = Shape { width: @width, radii: [30, 6, 6, 6, 6] }
-  for i, radius in @radii.sorted().reversed() { _ = shape.turn(Setting.all[i + 1], radius) }
+  radii = @radii.sorted().reversed()
+  for i, setting in [Setting.waist, :quarter, :half, :three_quarters, :tip] {
+    _ = shape.turn(setting, radii[i])
+  }
+
   shape
 }

@@ -99,18 +99,19 @@ fn squares(a: Int, b: Int) -> Int { a * a + a * b + b * b }
 // Five times its mean fourth power.
 fn fourth_powers(a: Int, b: Int) -> Int { a * a * squares(a, b) + (a + b) * b * b * b }
 
-// The six things that the lathe sets.
-pub table Setting | title: Str {
-  width           | "Width"
-  waist           | "Waist"
-  quarter         | "Quarter"
-  half            | "Half"
-  three_quarters  | "Three quarters"
-  tip             | "Tip"
+// The six things that the lathe sets. A radius is so many quarters of the way from the waist to the
+// tip, which is also its place in a Shape's `radii`.
+pub table Setting | title: Str       | quarters_out: Int? {
+  width           | "Width"          | none
+  waist           | "Waist"          | 0
+  quarter         | "Quarter"        | 1
+  half            | "Half"           | 2
+  three_quarters  | "Three quarters" | 3
+  tip             | "Tip"            | 4
 }
 
 pub fn Shape.size(self, setting: Setting) -> Int {
-  if setting == :width { @width } else { @radii[Int(setting) - 1] }
+  if setting.quarters_out is some(quarters) { @radii[quarters] } else { @width }
 }
 
 // Takes one setting toward `cm`, as far as it can go. Returns the limit that stopped it short.
@@ -141,12 +142,12 @@ fn Shape.moved(self, setting: Setting, cm: Int) -> (Int, [Int; 5]) {
   require -1 <= cm <= 1
   claim result.0 == @width + (if setting == :width { cm } else { 0 })
   claim every i in 0..5 {
-    result.1[i] == @radii[i] + (if Int(setting) == i + 1 { cm } else { 0 })
+    result.1[i] == @radii[i] + (if setting.quarters_out == i { cm } else { 0 })
   }
 
+  quarters = setting.quarters_out else return (@width + cm, @radii)
   var radii = @radii
-  if setting == :width { return (@width + cm, radii) }
-  radii[Int(setting) - 1] += cm
+  radii[quarters] += cm
   (@width, radii)
 }
 
