@@ -4,7 +4,7 @@
 // give it energy. The run on the new rails is worked out from the foot, and takes over from the old
 // one if the two are the same so far.
 import ./pose { pose_at, shows_the_latest_instant }
-import ./run { Run }
+import ./run { energy_only_falls }
 import ./seat { seat_at }
 import ./trial { Trial, posts_light_in_order }
 
@@ -54,11 +54,4 @@ pub proof fn adjusting_gives_it_no_energy(watched: Trial, next: Trial, seconds: 
   shows_the_latest_instant(next.run, seconds, paused)
   shows_the_latest_instant(next.run, later, paused)
   energy_only_falls(next.run, paused, pose_at(next.run, later).index)
-}
-
-proof fn energy_only_falls(run: Run, earlier: Int, later: Int) {
-  require 0 <= earlier <= later < run.instants.size
-  claim run.instants[later].energy() <= run.instants[earlier].energy()
-
-  if earlier < later { energy_only_falls(run, earlier, later - 1) }
 }

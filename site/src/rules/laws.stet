@@ -6,6 +6,14 @@ import ./roller { Gyration }
 import ./seat { Seat, cuts_into, seat_at }
 import ./units { meters }
 
+// These bound any run, in micrometers, with 5 cm to spare. A roller is let go no higher than the
+// fattest waist on the highest rails, which is 75 + 80 cm, and stays above the brook at -105.
+const most_energy = 1_600_000
+const lowest_center = -1_100_000
+
+// This is all of that fall, turned into motion. It makes at most 8 m or 80 radians a second.
+pub const most_motion = most_energy - lowest_center
+
 // The roller is at the height that the rails give it, and rolls on its seat's radius. Or else
 // they're too far apart to hold it, and if it has got to the brook, it lies still.
 pub spec fn places(course: Course, now: Instant) -> Bool {
@@ -21,8 +29,8 @@ pub spec fn places(course: Course, now: Instant) -> Bool {
     and is_on_its_seat
     and (now.motion == 0 or not is_afloat(course, now))
     and now.motion >= 0
-    and now.height >= -1_100_000
-    and now.energy() <= 1_600_000
+    and now.height >= lowest_center
+    and now.energy() <= most_energy
     and now.seconds >= 0.0
     and not now.angle.is_nan()
 }
@@ -72,11 +80,12 @@ pub spec fn is_held(course: Course, now: Instant) -> Bool {
   now.energy() - to.height - toll(now.motion, from, to, course.gyration) < 10
 }
 
-// Every step makes this smaller, which is why every run ends.
+// Every step makes this smaller, which is why every run ends. A roller on the rails has up to 701
+// marks to go each way, and after those it may still have any fall.
 pub spec fn steps_left(now: Instant) -> Int {
-  if now.seat is none { return now.height + 1_100_000 }
-  3_000_000 + match now.leg {
-    :outward => 1402 - now.mark
+  if now.seat is none { return now.height - lowest_center }
+  most_motion + 1 + match now.leg {
+    :outward => 2 * 701 - now.mark
     :returning => now.mark + 1
     :over => 0
   }
@@ -158,7 +167,7 @@ pub spec fn spin_share_on(radius: Int, gyration: Gyration) -> F64 {
 
 // That's the share at which the speed is the spin times the radius.
 pub proof fn that_share_never_slips(now: Instant, radius: Int, gyration: Gyration) {
-  require 0 <= now.motion <= 2_700_000, 60_000 <= radius <= 750_000
+  require 0 <= now.motion <= most_motion, 60_000 <= radius <= 750_000
   require now.motion == 0 or now.spin_share == spin_share_on(radius, gyration)
   claim (now.speed() - now.spin(gyration) * meters(radius)).abs() <= 1e-5
 

@@ -159,7 +159,7 @@ fn Course.fall(self, now: Instant) -> Instant {
   spin_share = F64(now.motion) * now.spin_share / F64(motion)
   var next = Instant { ..now, height: now.height - microns_per_cm, motion, spin_share }
   seconds = 2.0 * 0.01 / (now.speed() + next.speed())
-  prove spin_share <= 0.9965
+  prove spin_share <= most_spin_share
   proof takes_time(now, next, 0.01)
   proof spins_on(now, @gyration, seconds)
   next.seconds += seconds

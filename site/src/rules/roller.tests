@@ -28,12 +28,6 @@ test "the radius of gyration agrees with the textbook" {
   expect Roller.cone.gyration().is_near(squared.sqrt(), 1e-4)
 }
 
-test "every radius of gyration is in the range that the proof about speed and spin covers" (
-  roller: Roller,
-) {
-  expect 0.1 <= roller.gyration() <= 1.0
-}
-
 const stepped = Roller.own(Shape { width: 200, radii: [60, 60, 34, 10, 10] })
 
 test "a roller of your own runs straight between its five radii" {

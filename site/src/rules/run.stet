@@ -93,13 +93,20 @@ pub fn Run.ending(self) -> Ending {
   if @instants.size == 1 { :stuck } else { :fell_short }
 }
 
+pub proof fn energy_only_falls(run: Run, earlier: Int, later: Int) {
+  require 0 <= earlier <= later < run.instants.size
+  claim run.instants[later].energy() <= run.instants[earlier].energy()
+
+  if earlier < later { energy_only_falls(run, earlier, later - 1) }
+}
+
 // However high the rails go, the center never gets above where it was let go.
 pub proof fn center_never_climbs(run: Run, index: Int) {
   require 0 <= index < run.instants.size
   claim run.instants[index].energy() <= run.first().energy()
   claim run.instants[index].height <= run.first().height
 
-  if index > 0 { center_never_climbs(run, index - 1) }
+  energy_only_falls(run, 0, index)
 }
 
 pub proof fn time_never_runs_back(run: Run, earlier: Int, later: Int) {

@@ -1,6 +1,6 @@
 // Proofs that the roller never stops with energy to spare. The laws say that it goes on whenever it
 // can pay the toll, and these say how little that is.
-import ./laws { is_held, knock, leads, places, toll, turn }
+import ./laws { is_held, knock, leads, most_motion, places, toll, turn }
 import ./roller { Gyration }
 import ./run { Run }
 import ./seat { Seat, seat_at }
@@ -44,7 +44,10 @@ pub proof fn never_stops_with_energy_to_spare(run: Run, index: Int, from: Seat, 
   )
 }
 
-// The rest is arithmetic, which bounds each part of the toll in turn.
+// The rest is arithmetic, which bounds each part of the toll in turn. Rubbing is worst on the
+// thinnest tip of 6 cm, where 400 micrometers a radian comes to under 67 for a level centimeter,
+// and under a 149th of any rise or fall. Rounding up the toll takes that 67 to 69. The wide ranges
+// in the `require` lines, such as 3_000_000, only keep the floats' errors small.
 
 proof fn pays_from_rest(from: Seat, to: Seat, gyration: Gyration) {
   require to.height <= from.height - 80
@@ -86,7 +89,7 @@ spec fn shift(from: Seat, to: Seat) -> F64 {
 }
 
 proof fn toll_is_small(motion: Int, from: Seat, to: Seat, gyration: Gyration) {
-  require 0 <= motion <= 2_700_000
+  require 0 <= motion <= most_motion
   claim 0 <= toll(motion, from, to, gyration)
   claim F64(toll(motion, from, to, gyration)) <= most_lost(motion, from, to, gyration)
 
@@ -102,7 +105,9 @@ proof fn toll_is_small(motion: Int, from: Seat, to: Seat, gyration: Gyration) {
 }
 
 proof fn rounds_up(rubbing: F64, slope: F64, motion: F64, part: F64, most: F64) {
-  require 0.0 <= slope <= 20_000.0, 0.0 <= rubbing <= 67.0 + slope, 0.0 <= motion <= 2_700_000.0
+  require 0.0 <= slope <= 20_000.0,
+    0.0 <= rubbing <= 67.0 + slope,
+    0.0 <= motion <= F64(most_motion)
   require 0.0 <= most <= 1.0, -1e5 <= part <= most + 1.1e-7
 
   spec cost = rubbing + motion * (1.0 / 5000.0 + part)
