@@ -1,7 +1,26 @@
-import test_tabs { css, wait }
-import ./helpers { open_page, skip }
+import test_tabs { becomes_true, css, wait }
+import ./helpers { open_page, skip, text_of }
 
 with test_tabs
+
+test "the example in README.md runs as it's shown there" {
+  set_time_limit(120s)
+  tab = open_page()
+  tab.click("Let it roll")
+  expect becomes_true(30s, () => tab.is_visible("Roll again"))
+  expect text_of(tab, ".posts .number") == "5.0 s | 7.1 s | 10.1 s"
+  expect text_of(tab, ".verdict h3") == "The farmer is baffled"
+  expect text_of(tab, ".verdict p") == "The rails went up 28.0 cm. The center went down 20.2 cm."
+  expect text_of(tab, ".rosettes .won b") == "Uphill"
+
+  tab.click("Height at trestle 8")
+  for key in ["shift+up", "up", "up"] { tab.press(key) }
+  tab.click("Let it roll")
+  expect becomes_true(15s, () => tab.count(css(".verdict")) == 1)
+  expect text_of(tab, ".posts .number").ends_with(" | 10.2 s")
+  expect text_of(tab, ".verdict p") == "The rails went up 40.0 cm. The center went down 8.2 cm."
+  expect text_of(tab, ".rosettes .won b") == "Uphill | Lofty"
+}
 
 test "the first screen has sky above and grass below" {
   tab = open_page()
