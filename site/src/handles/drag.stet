@@ -17,8 +17,9 @@ data Drag {
   scale: F64,          // Each pixel covered this many units.
   window: (Int, Int),  // This was the window's size.
 
-  // Escape, Undo or any other change ends a drag while its pointer is still down. That pointer is
-  // followed until it lets go, so that the lathe hears of it, but it no longer moves the handle.
+  // Escape, Undo or any other change ends a drag while its pointer is still down. That pointer no
+  // longer moves the handle. It's still followed until it lets go, since each of its moves clears
+  // any limit that the lathe is naming.
   has_ended: Bool = false,
 }
 

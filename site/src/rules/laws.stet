@@ -6,12 +6,13 @@ import ./roller { Gyration }
 import ./seat { Seat, cuts_into, seat_at }
 import ./units { meters }
 
-// These bound any run, in micrometers, with 5 cm to spare. A roller is let go no higher than the
-// fattest waist on the highest rails, which is 75 + 80 cm, and stays above the brook at -105.
+// A roller is let go no higher than the fattest waist on the highest rails, which is 75 + 80 cm,
+// and stays above the brook at -105. These are those bounds in micrometers, each widened by 5 cm.
 const most_energy = 1_600_000
 const lowest_center = -1_100_000
 
-// This is all of that fall, turned into motion. It makes at most 8 m or 80 radians a second.
+// This is all of that fall, turned into motion. That's a speed of under 8 m a second, or a spin of
+// under 80 radians.
 pub const most_motion = most_energy - lowest_center
 
 // The roller is at the height that the rails give it, and rolls on its seat's radius. Or else
